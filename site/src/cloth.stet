@@ -1,0 +1,68 @@
+// The linen and what can be sewn on it. Every position is given as it's seen from the back, which
+// is the side that the player has.
+
+pub table Floss | label: Str | color: Literal {
+  madder        | "red"      | "#b8322f"
+  rust          | "orange"   | "#d9681f"
+  weld          | "gold"     | "#e2ac1c"
+  moss          | "green"    | "#4c8a3f"
+  woad          | "blue"     | "#2f62a8"
+  rose          | "pink"     | "#e583a0"
+  walnut        | "brown"    | "#80502c"
+  slate         | "gray"     | "#7f8894"
+  soot          | "black"    | "#29252c"
+}
+
+// A square of the weave, which has room for one cross.
+pub data Square { column: Int, row: Int }
+
+// A hole in the weave. The hole at (x, y) is the top left corner of the square at (x, y).
+pub data Hole { x: Int, y: Int }
+
+pub table Corner | right: Int | down: Int | label: Str {
+  top_left       | 0          | 0         | "top left"
+  top_right      | 1          | 0         | "top right"
+  bottom_left    | 0          | 1         | "bottom left"
+  bottom_right   | 1          | 1         | "bottom right"
+}
+
+// The color of each cross. A square that isn't listed is bare.
+pub type Picture = Map<Square, Floss>
+
+pub fn Square.hole(self, corner: Corner) -> Hole {
+  Hole { x: @column + corner.right, y: @row + corner.down }
+}
+
+// The square that has this hole at that corner.
+pub fn Hole.square(self, corner: Corner) -> Square {
+  claim result.hole(corner) == self
+
+  Square { column: @x - corner.right, row: @y - corner.down }
+}
+
+pub fn Square.is_within(self, size: Int) -> Bool { 0 <= @column < size and 0 <= @row < size }
+
+pub fn Square.neighbors(self) -> List<Square> {
+  [(0, -1), (-1, 0), (1, 0), (0, 1)].map(((right, down)) => Square {
+    column: @column + right,
+    row: @row + down,
+  })
+}
+
+pub fn column_name(column: Int) -> Text { "{Char(u8(column + 65))}" }
+
+// A name such as "C4", as on a map.
+pub fn Square.name(self) -> Text { "{column_name(@column)}{@row + 1}" }
+
+// Every square of a cloth, in reading order.
+pub fn all_squares(size: Int) -> List<Square> {
+  var squares = List<Square>()
+  for row in 0..size {
+    for column in 0..size { squares.push(Square { column, row }) }
+  }
+
+  squares
+}
+
+expect Square { column: 2, row: 3 }.name() == "C4"
+expect all_squares(2).map(square => square.name()) == ["A1", "B1", "A2", "B2"]

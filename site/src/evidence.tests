@@ -1,0 +1,52 @@
+import ./cloth { all_squares }
+import ./helpers { Trial, at }
+import ./patterns { read_pattern }
+import ./thread { crosses_of }
+import ./windows { touches }
+
+fn names(evidence: Evidence) -> List<Text> {
+  evidence.strands.map(strand => "{strand.from.name()}-{strand.to.name()}")
+}
+
+const corners = read_pattern("r...r ..... ..... ..... r...r")
+
+test "whole paper shows no thread, but the colors are known" {
+  evidence = observe(corners, 5, :ada, [])
+  expect evidence.strands.is_empty()
+  expect evidence.skeins == [Skein { floss: :madder, crosses: 4 }]
+}
+
+test "a window shows the knot and the strands at its holes" {
+  expect names(observe(corners, 5, :ada, [at("A1")])) == ["1a-1a", "1b-1c", "1d-2a"]
+}
+
+test "a strand that's only carried past a window shows too" {
+  evidence = observe(corners, 5, :ada, [at("C3")])
+  expect names(evidence) == ["2d-3a"]
+  expect evidence.pins().map(pin => pin.square.name()) == ["E1", "A5"]
+}
+
+test "another picture fits only if it looks the same through the windows" {
+  evidence = observe(corners, 5, :ada, [at("C3")])
+  expect evidence.fits(corners)
+  expect evidence.fits(read_pattern(".r..r ..... ..... ..... r...r"))
+  expect not evidence.fits(read_pattern("r..r. ..... ..... ..... r...r"))
+  expect not evidence.fits(read_pattern("r...r ..... ..... ..... r..rr"))
+  expect not evidence.fits(read_pattern("r...r ..... ..... ..... r....r"))
+}
+
+test "every pin is on the cross that it names" (trial: Trial) {
+  for pin in trial.evidence().pins() {
+    crosses = crosses_of(trial.picture(), pin.floss, trial.stitcher.route)
+    expect crosses[pin.pass.cross - 1] == pin.square
+  }
+}
+
+test "every cross that touches a window is pinned" (trial: Trial) {
+  evidence = trial.evidence()
+  for square, floss in trial.picture() {
+    if evidence.windows.any(window => touches(window, square)) {
+      expect evidence.numbers(floss).has(square)
+    }
+  }
+}

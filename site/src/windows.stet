@@ -1,0 +1,54 @@
+// What shows through a tear in the paper. A window is round, and is named by the square at its
+// middle. It bares that square's four holes, and any strand that passes within its rim.
+import ./cloth { Hole, Square }
+
+// The sums here count in half squares from the window's middle, which keeps them whole numbers.
+const radius_squared = 5
+
+// How far a window reaches, in squares.
+pub const radius = F64(radius_squared).sqrt() / 2.0
+
+fn offset(window: Square, hole: Hole) -> (Int, Int) {
+  (2 * (hole.x - window.column) - 1, 2 * (hole.y - window.row) - 1)
+}
+
+pub fn bares(window: Square, hole: Hole) -> Bool {
+  0 <= hole.x - window.column <= 1 and 0 <= hole.y - window.row <= 1
+}
+
+// Whether a window bares any of a square's four holes.
+pub fn touches(window: Square, square: Square) -> Bool {
+  (square.column - window.column).abs() <= 1 and (square.row - window.row).abs() <= 1
+}
+
+// Whether any part of a straight strand between two holes is in the window.
+pub fn shows(window: Square, from: Hole, to: Hole) -> Bool {
+  if bares(window, from) or bares(window, to) { return true }
+  (x, y) = offset(window, from)
+  (dx, dy) = (2 * (to.x - from.x), 2 * (to.y - from.y))
+  length_squared = dx * dx + dy * dy
+  along = -(x * dx + y * dy)
+  aside = x * dy - y * dx
+  0 < along < length_squared and aside * aside <= radius_squared * length_squared
+}
+
+type Coordinate = Int where 0 <= it <= 8
+
+test "a strand shows if a walk along it comes inside the rim" (
+  x1: Coordinate,
+  y1: Coordinate,
+  x2: Coordinate,
+  y2: Coordinate,
+) {
+  nearest = List
+      .filled_by(2001, step => {
+        part = F64(step) / 2000.0
+        x = F64(x1) + F64(x2 - x1) * part - 4.5
+        y = F64(y1) + F64(y2 - y1) * part - 3.5
+        (x * x + y * y).sqrt()
+      })
+      .min()
+    else panic("the walk has steps")
+  is_shown = shows(Square { column: 4, row: 3 }, Hole { x: x1, y: y1 }, Hole { x: x2, y: y2 })
+  expect is_shown == (nearest <= radius + 0.00001)
+}

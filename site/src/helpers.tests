@@ -1,5 +1,5 @@
 import ./cloth { Floss, Picture, Square, all_squares }
-import ./evidence { Evidence, observe }
+import ./evidence { Evidence, observe, strands_shown }
 import ./habits { Stitcher }
 
 // The square with a name such as "C4".
@@ -32,4 +32,53 @@ pub fn Trial.picture(self) -> Picture { picture_of(@cells, 6) }
 
 pub fn Trial.evidence(self) -> Evidence {
   observe(@picture(), 6, @stitcher, @spots.map(spot => all_squares(6)[spot]))
+}
+
+pub type SmallSpot = Int where 0 <= it < 16
+
+// A generated sampler of four squares a side, with so few crosses that every rival can be listed.
+pub data SmallTrial {
+  reds: [SmallSpot; 3],
+  blues: [SmallSpot; 2],
+  stitcher: Stitcher,
+  window: SmallSpot,
+}
+
+pub fn SmallTrial.evidence(self) -> Evidence {
+  squares = all_squares(4)
+  var picture = Picture()
+  for spot in @reds { picture[squares[spot]] = :madder }
+  for spot in @blues { picture[squares[spot]] = :woad }
+  observe(picture, 4, @stitcher, [squares[@window]])
+}
+
+// Every picture that fits, found the slow way: by sewing each color in every set of squares.
+pub fn all_that_fit(evidence: Evidence) -> List<Picture> {
+  var pictures = [Picture()].list()
+  for skein in evidence.skeins {
+    shown = evidence.strands.filter(strand => strand.floss == skein.floss)
+    layers = subsets(all_squares(evidence.size), skein.crosses)
+      .map(squares => Map.of(squares, square => (square, skein.floss)))
+      .filter(
+        layer => strands_shown(layer, skein.floss, evidence.stitcher, evidence.windows) == shown
+      )
+    pictures = pictures.flat_map(picture => layers.filter_map(layer => overlaid(picture, layer)))
+  }
+
+  pictures
+}
+
+fn subsets(squares: [Square], count: Int) -> List<List<Square>> {
+  if count == 0 { return [[]] }
+  if squares.size < count { return [] }
+  subsets(squares[1..], count - 1).map(rest => [squares[0]] + rest) + subsets(squares[1..], count)
+}
+
+fn overlaid(take picture: Picture, layer: Picture) -> Picture? {
+  for square, floss in layer {
+    if picture.has(square) { return none }
+    picture[square] = floss
+  }
+
+  picture
 }

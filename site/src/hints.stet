@@ -1,0 +1,112 @@
+// The two kinds of hint. A cross is forced if every picture that fits the visible thread has it.
+// It's only likely if most of some sampled pictures have it, and at least one that fits doesn't.
+import random
+import ./cloth { Floss, Picture, Square }
+import ./clues { Clue, clues_of }
+import ./deduction { Deduction, deduce }
+import ./evidence { Evidence }
+import ./search { Search, Supposition }
+
+const sample_size = 40
+
+// A hint with no clue was settled by the search, which found no other way to sew the sampler.
+pub data Certainty { square: Square, floss: Floss, clue: Clue? }
+
+// `rival` fits the visible thread just as well, and doesn't have this cross.
+pub data Guess { square: Square, floss: Floss, votes: Int, out_of: Int, rival: Picture }
+
+pub type Hint = forced(Certainty) | mistaken(Certainty) | likely(Guess) | none_forced | none_likely
+
+// Points out a charted cross that can't be there, or else one that must be and isn't charted.
+pub fn forced_hint(evidence: Evidence, charted: Picture) -> Hint {
+  deduction = deduce(clues_of(evidence))
+  plain_hint(deduction, charted) else searched_hint(Search(evidence, deduction), deduction, charted)
+}
+
+fn plain_hint(deduction: Deduction, charted: Picture) -> Hint? {
+  for square, floss in charted {
+    // A square that should have another color is left for the next loop, which says which color.
+    if deduction.crosses.has(square) { continue }
+    if deduction.ruled_out.get((square, floss)) is some(clue) {
+      return :mistaken(Certainty { square, floss, clue })
+    }
+  }
+
+  for square, clue in deduction.crosses {
+    if charted.get(square) != clue.floss {
+      return :forced(Certainty { square, floss: clue.floss, clue })
+    }
+  }
+
+  none
+}
+
+fn searched_hint(search: Search, deduction: Deduction, charted: Picture) -> Hint {
+  var rng = random.new(1)
+  var pictures = sample(search, edit rng)
+  for square, floss in charted {
+    if pictures.any(picture => picture.get(square) == floss) { continue }
+    match search.find_supposing(Supposition { square, floss, is_cross: true }, edit rng) {
+      :found(picture) => pictures.push(picture)
+      :impossible => return :mistaken(Certainty { square, floss, clue: none })
+      :gave_up => continue
+    }
+  }
+
+  for (square, floss) in uncharted_by_votes(pictures, charted) {
+    if pictures.any(picture => picture.get(square) != floss) { continue }
+    match search.find_supposing(Supposition { square, floss, is_cross: false }, edit rng) {
+      :found(picture) => pictures.push(picture)
+      :impossible => return :forced(Certainty { square, floss, clue: none })
+      :gave_up => continue
+    }
+  }
+
+  :none_forced
+}
+
+// Points out the likeliest cross that isn't charted and isn't forced.
+pub fn likely_hint(evidence: Evidence, charted: Picture) -> Hint {
+  // A forced cross is never passed off as a guess, nor a guess as anything more.
+  claim result is :likely(_) | :none_likely
+  claim if result is :likely(guess) {
+    evidence.fits(guess.rival) and guess.rival.get(guess.square) != guess.floss
+  }
+
+  deduction = deduce(clues_of(evidence))
+  search = Search(evidence, deduction)
+  var rng = random.new(1)
+  pictures = sample(search, edit rng)
+  for (square, floss) in uncharted_by_votes(pictures, charted) {
+    votes = pictures.count(picture => picture.get(square) == floss)
+    if votes * 2 <= pictures.size { break }
+    if deduction.is_sure(square, floss) { continue }
+    outcome = search.find_supposing(Supposition { square, floss, is_cross: false }, edit rng)
+    if outcome is :found(rival) and rival.get(square) != floss {
+      return :likely(Guess { square, floss, votes, out_of: pictures.size, rival })
+    }
+  }
+
+  :none_likely
+}
+
+fn sample(search: Search, edit rng: random.Rng) -> List<Picture> {
+  var pictures = List<Picture>()
+  for _ in 0..sample_size {
+    if search.find(edit rng) is :found(picture) { pictures.push(picture) }
+  }
+
+  pictures
+}
+
+// The crosses that these pictures have and the chart doesn't, with the commonest first.
+fn uncharted_by_votes(pictures: [Picture], charted: Picture) -> List<(Square, Floss)> {
+  var votes = Map<(Square, Floss), Int>()
+  for picture in pictures {
+    for square, floss in picture {
+      if charted.get(square) != floss { votes.get_or_insert((square, floss), 0) += 1 }
+    }
+  }
+
+  votes.map((cross, count) => (cross, count)).sorted_by(entry => -entry.1).map(entry => entry.0)
+}

@@ -20,7 +20,7 @@ pub type Hint = forced(Certainty) | mistaken(Certainty) | likely(Guess) | none_f
 // Points out a charted cross that can't be there, or else one that must be and isn't charted.
 pub fn forced_hint(evidence: Evidence, charted: Picture) -> Hint {
   deduction = deduce(clues_of(evidence))
-  plain_hint(deduction, charted) else searched_hint(Search(evidence, deduction), deduction, charted)
+  plain_hint(deduction, charted) else searched_hint(Search(evidence, deduction), charted)
 }
 
 fn plain_hint(deduction: Deduction, charted: Picture) -> Hint? {
@@ -41,7 +41,7 @@ fn plain_hint(deduction: Deduction, charted: Picture) -> Hint? {
   none
 }
 
-fn searched_hint(search: Search, deduction: Deduction, charted: Picture) -> Hint {
+fn searched_hint(search: Search, charted: Picture) -> Hint {
   var rng = random.new(1)
   var pictures = sample(search, edit rng)
   for square, floss in charted {

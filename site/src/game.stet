@@ -1,0 +1,103 @@
+// One player's work on one sampler: the windows they've torn, and the chart they've made.
+import json { Json }
+import ./cloth { Floss, Picture, Square, all_squares }
+import ./samplers { Sampler }
+
+// A dot is the player's own note that a square has no cross. It counts the same as a blank.
+pub type Mark = cross(Floss) | dot
+
+pub type Chart = Map<Square, Mark>
+
+pub type Game {
+  pub readonly torn: List<Square> = [],
+  pub readonly chart: Chart = Map(),
+  pub readonly hints: Int = 0,
+  pub readonly is_turned: Bool = false,
+}
+
+Mark is Json
+Game is Json
+
+pub fn Game.new() -> Game { Game {} }
+
+pub fn Game.tears_left(self, sampler: Sampler) -> Int { sampler.tears - @torn.size }
+
+pub fn Game.can_tear(self, sampler: Sampler, square: Square) -> Bool {
+  not @is_turned
+    and @tears_left(sampler) > 0
+    and square.is_within(sampler.size())
+    and square != sampler.old_tear
+    and not @torn.has(square)
+}
+
+pub fn Game.tear(edit self, sampler: Sampler, square: Square) {
+  claim if (old self).can_tear(sampler, square) {
+    @torn == old @torn + [square]
+  } else {
+    identical(self, old self)
+  }
+
+  // There's no going over the allowance, and no tear is spent on a window that's already there.
+  claim @torn.size <= max(old @torn.size, sampler.tears)
+  claim if square == sampler.old_tear or (old @torn).has(square) { @torn == old @torn }
+
+  if @can_tear(sampler, square) { @torn.push(square) }
+}
+
+pub fn Game.set_chart(edit self, take chart: Chart) {
+  // Once the front has been seen, it's too late to improve the chart.
+  claim if old @is_turned { identical(self, old self) }
+
+  if not @is_turned { @chart = chart }
+}
+
+pub fn Game.count_hint(edit self) { @hints += 1 }
+
+pub fn Game.turn(edit self) { @is_turned = true }
+
+// Whether this could be a game of that sampler. One that was saved might have been edited by hand.
+pub fn Game.suits(self, sampler: Sampler) -> Bool {
+  flosses = sampler.picture().values()
+  @torn.size <= sampler.tears
+    and (@torn + @chart.keys()).all(square => square.is_within(sampler.size()))
+    and crosses_in(@chart).all((_, floss) => flosses.has(floss))
+}
+
+// The chart with this mark put in each of the squares, or with their marks rubbed out.
+pub fn marked(take chart: Chart, squares: [Square], mark: Mark?) -> Chart {
+  for square in squares {
+    if mark is some(made) { chart[square] = made } else { _ = chart.swap_remove(square) }
+  }
+
+  chart
+}
+
+pub fn crosses_in(chart: Chart) -> Picture {
+  var picture = Picture()
+  for square, mark in chart {
+    if mark is :cross(floss) { picture[square] = floss }
+  }
+
+  picture
+}
+
+// The squares where a chart has a cross too many, a cross too few or the wrong color.
+pub fn wrong_squares(charted: Picture, picture: Picture, size: Int) -> List<Square> {
+  all_squares(size).filter(square => charted.get(square) != picture.get(square))
+}
+
+pub table Honor | label: Str {
+  true_chart    | "Every square right"
+  unaided       | "Right with no hints"
+  sparing       | "Right with a tear to spare"
+}
+
+pub fn Game.honors(self, sampler: Sampler) -> List<Honor> {
+  wrong = wrong_squares(crosses_in(@chart), sampler.picture(), sampler.size())
+  if not @is_turned or not wrong.is_empty() { return [] }
+  Honor.all.filter(honor => match honor {
+    :true_chart => true
+    :unaided => @hints == 0
+    :sparing => @tears_left(sampler) > 0
+  })
+}

@@ -1,0 +1,58 @@
+import ./helpers { at }
+import ./samplers { samplers }
+
+const duckling = samplers[0]
+
+fn solved() -> Game {
+  var game = Game()
+  game.set_chart(
+    Map.of(duckling.picture().map((square, floss) => (square, Mark.cross(floss))), entry => entry)
+  )
+  game
+}
+
+test "tears run out, and none is spent on the same window twice" {
+  var game = Game()
+  for name in ["D2", "A1", "A1", "G1", "B5", "E5", "F6"] { game.tear(duckling, at(name)) }
+  expect game.torn == [at("A1"), at("B5"), at("E5")]
+}
+
+test "a turned frame takes no more tears or marks" {
+  var game = Game()
+  game.turn()
+  game.tear(duckling, at("A1"))
+  game.set_chart(marked(Chart(), [at("A1")], :dot))
+  expect game.torn.is_empty() and game.chart.is_empty()
+}
+
+test "a true chart earns its honors when the frame is turned, whatever dots it has" {
+  var game = solved()
+  game.set_chart(marked(game.chart, [at("A1")], :dot))
+  expect game.honors(duckling).is_empty()
+  game.turn()
+  expect game.honors(duckling) == [:true_chart, :unaided, :sparing]
+}
+
+test "hints and spent tears each cost an honor" {
+  var game = solved()
+  game.count_hint()
+  for name in ["A1", "B5", "E5"] { game.tear(duckling, at(name)) }
+  game.turn()
+  expect game.honors(duckling) == [:true_chart]
+}
+
+test "an extra cross, a missing one and a wrong color are all wrong" {
+  var game = solved()
+  game.set_chart(marked(marked(game.chart, [at("A1"), at("F2")], :cross(:weld)), [at("D1")], none))
+  game.turn()
+  expect wrong_squares(crosses_in(game.chart), duckling.picture(), 6)
+    == [at("A1"), at("D1"), at("F2")]
+  expect game.honors(duckling).is_empty()
+}
+
+test "a game survives being saved" {
+  var game = solved()
+  game.tear(duckling, at("B5"))
+  expect json.decode<Game>(json.encode(game)) == game
+  expect game.suits(duckling) and not game.suits(samplers[1])
+}

@@ -1,4 +1,3 @@
-import ./cloth { all_squares }
 import ./helpers { Trial, at }
 import ./patterns { read_pattern }
 import ./thread { crosses_of }

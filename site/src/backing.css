@@ -1,0 +1,14 @@
+.lifted { filter: drop-shadow(2px 5px 5px #2d1a0599) }
+.grid { fill: none; stroke: #4a35183d; stroke-width: 1.5 }
+.rulers { fill: #5a4120; text-anchor: middle; dominant-baseline: central; font-style: italic }
+
+.ridge { fill: none; stroke-linecap: round; transition: opacity 0.2s }
+.ridge.faint { opacity: 0.4 }
+.crease { stroke: #5c3c12; stroke-width: 10; opacity: 0.3 }
+.tint { stroke-width: 4.5; stroke-dasharray: 11 10 }
+
+.tear { animation: rip 0.35s steps(5) }
+
+@keyframes rip {
+  from { scale: 0.2; rotate: -25deg }
+}

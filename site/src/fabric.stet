@@ -1,0 +1,54 @@
+// Linen and thread, as they're drawn on both sides of the sampler.
+import ./cloth { Floss }
+import ./shapes { full_width, margin, point_of, strand_path, unit }
+import ./thread { Stitch }
+
+// The patterns that the drawings share. Draw this once on the page.
+pub view Weave() {
+  <svg class="weave" aria-hidden="true">
+    <pattern id="threads" width="25" height="25" patternUnits="userSpaceOnUse">
+      <rect width="25" height="25" fill="#efe5cd"/>
+      <path d="M0 6h12M12.5 18.5h12M18.5 0v12M6 12.5v12" stroke="#f8f1df" stroke-width="9"/>
+      <path d="M0 0h25M0 12.5h25M0 0v25M12.5 0v25" stroke="#d9cbaa" stroke-width="1.2"/>
+    </pattern>
+    <pattern id="linen" x="-50" y="-50" width={unit} height={unit} patternUnits="userSpaceOnUse">
+      <rect width={unit} height={unit} fill="url(#threads)"/>
+      <circle cx="50" cy="50" r="9" fill="#cdbd98"/>
+      <circle cx="50" cy="50" r="5.5" fill="#6f5f43"/>
+    </pattern>
+  </svg>
+}
+
+pub view Linen(size: Int) {
+  <rect
+    x={-margin}
+    y={-margin}
+    width={full_width(size)}
+    height={full_width(size)}
+    fill="url(#linen)"
+  />
+}
+
+// A length of twisted floss.
+pub view Yarn(path: Str, floss: Floss, ...g) {
+  <g class="yarn" ...>
+    <path class="shade" d={path}/>
+    <path class="core" d={path} stroke={floss.color}/>
+    <path class="twist" d={path}/>
+    <path class="sheen" d={path}/>
+  </g>
+}
+
+// A stitch on the back, or the knot at an end of the thread.
+pub view Strand(strand: Stitch) {
+  if strand.from == strand.to {
+    knot = point_of(strand.from.hole)
+    <Yarn
+      class="knot"
+      floss={strand.floss}
+      path="M{knot.text()}m-26 26q4 -18 30 -20a9 9 0 1 0 -12 -4"
+    />
+  } else {
+    <Yarn class="strand" floss={strand.floss} path={strand_path(strand)}/>
+  }
+}

@@ -1,0 +1,60 @@
+// The geometry of the drawings, in SVG units.
+import math { tau }
+import random
+import ./cloth { Hole, Square }
+import ./thread { Stitch }
+import ./windows
+
+// The width of a square, and of the cloth that's left round the edge.
+pub const unit = 100
+pub const margin = 90
+
+pub data Point { x: F64, y: F64 }
+
+pub fn Point.text(self) -> Text { "{@x.to_fixed(1)} {@y.to_fixed(1)}" }
+
+pub fn Point.toward(self, other: Point, part: F64) -> Point {
+  Point { x: @x + (other.x - @x) * part, y: @y + (other.y - @y) * part }
+}
+
+pub fn point_of(hole: Hole) -> Point { Point { x: F64(hole.x * unit), y: F64(hole.y * unit) } }
+
+pub fn middle_of(square: Square) -> Point {
+  Point { x: (F64(square.column) + 0.5) * F64(unit), y: (F64(square.row) + 0.5) * F64(unit) }
+}
+
+pub fn full_width(size: Int) -> Int { size * unit + 2 * margin }
+
+pub fn view_box(size: Int) -> Text { "{-margin} {-margin} {full_width(size)} {full_width(size)}" }
+
+// The lines between the squares.
+pub fn grid_path(size: Int) -> Text {
+  List.filled_by(size + 1, i => "M0 {i * unit}h{size * unit}M{i * unit} 0v{size * unit}").join("")
+}
+
+// A strand bows a little, so that two which join the same holes can both be seen.
+pub fn strand_path(strand: Stitch) -> Text {
+  (from, to) = (point_of(strand.from.hole), point_of(strand.to.hole))
+  (dx, dy) = (to.x - from.x, to.y - from.y)
+  bow = F64(4 + (strand.from.cross * 7) % 9) / max((dx * dx + dy * dy).sqrt(), 1.0)
+  middle = from.toward(to, 0.5)
+  bend = Point { x: middle.x + dy * bow, y: middle.y - dx * bow }
+  "M{from.text()}Q{bend.text()} {to.text()}"
+}
+
+// The ragged edge of a window, around the origin. It's never inside the window's true rim, and
+// `fraying` says how far outside that it may wander.
+pub fn ragged_path(window: Square, fraying: F64) -> Text {
+  corners = 44
+  var rng = random.new(window.column * 31 + window.row)
+  (first_phase, second_phase) = (rng.float() * tau, rng.float() * tau)
+  points = List.filled_by(corners, i => {
+    angle = tau * F64(i) / F64(corners)
+    swell =
+      0.4 + 0.22 * (3.0 * angle + first_phase).sin() + 0.18 * (5.0 * angle + second_phase).sin()
+    reach = windows.radius * F64(unit) + fraying * (swell + 0.45 * rng.float())
+    Point { x: reach * angle.cos(), y: reach * angle.sin() }.text()
+  })
+
+  "M{points.join("L")}Z"
+}

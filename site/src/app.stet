@@ -1,6 +1,6 @@
 import ./board { Board }
 import ./fabric { Weave }
-import ./play
+import ./toolbox { Toolbox }
 
 view Page() {
   <div class="room">
@@ -9,7 +9,7 @@ view Page() {
     <main>
       <div class="stage"><div class="frame"><div class="opening"><Board/></div></div></div>
       <div class="desk">
-        <p class="slip">"{play.game.tears_left(play.sampler).with_noun("tear", "tears")} left"</p>
+        <Toolbox/>
       </div>
     </main>
   </div>

@@ -2,9 +2,15 @@
   position: absolute;
   display: grid;
   grid-template: repeat(var(--size), 1fr) / repeat(var(--size), 1fr);
+  touch-action: pinch-zoom;
 }
 
-.squares button {
-  all: unset;
-  cursor: crosshair;
+.squares button { all: unset; border-radius: 4px; cursor: pointer; -webkit-tap-highlight-color: transparent }
+.squares button:focus-visible { outline: 3px solid var(--wall); outline-offset: -2px }
+.tearing button { cursor: crosshair }
+
+@media (hover: hover) {
+  .squares:not(.tearing) button:hover { box-shadow: inset 0 0 0 2px #33281c99 }
 }
+
+.aim { fill: #fffaf052; stroke: #33281c; stroke-width: 4; stroke-dasharray: 12 9 }

@@ -1,16 +1,17 @@
 // The linen and what can be sewn on it. Every position is given as it's seen from the back, which
 // is the side that the player has.
 
-pub table Floss | label: Str | color: Literal {
-  madder        | "red"      | "#b8322f"
-  rust          | "orange"   | "#d9681f"
-  weld          | "gold"     | "#e2ac1c"
-  moss          | "green"    | "#4c8a3f"
-  woad          | "blue"     | "#2f62a8"
-  rose          | "pink"     | "#e583a0"
-  walnut        | "brown"    | "#80502c"
-  slate         | "gray"     | "#7f8894"
-  soot          | "black"    | "#29252c"
+// `ink` is a color that can be read against the floss.
+pub table Floss | label: Str | color: Literal | ink: Literal {
+  madder        | "red"      | "#b8322f"      | "#fff"
+  rust          | "orange"   | "#cf5712"      | "#fff"
+  weld          | "gold"     | "#e8b11a"      | "#33281c"
+  moss          | "green"    | "#457f39"      | "#fff"
+  woad          | "blue"     | "#2f62a8"      | "#fff"
+  rose          | "pink"     | "#ec8fab"      | "#33281c"
+  walnut        | "brown"    | "#80502c"      | "#fff"
+  slate         | "gray"     | "#98a3b0"      | "#1d2025"
+  soot          | "black"    | "#29252c"      | "#fff"
 }
 
 // A square of the weave, which has room for one cross.

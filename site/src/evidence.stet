@@ -30,10 +30,12 @@ pub fn back_of(stitches: [Stitch]) -> List<Stitch> {
     + [Stitch { ..last, side: :back, from: last.to }]
 }
 
+// The colors in a picture, with the commonest first.
 pub fn skeins_of(picture: Picture) -> List<Skein> {
   Floss.all
     .map(floss => Skein { floss, crosses: picture.count((_, color) => color == floss) })
     .filter(skein => skein.crosses > 0)
+    .sorted_by(skein => -skein.crosses)
 }
 
 // The strands of one color that show in any of the windows.

@@ -1,12 +1,74 @@
-// The sampler that's being worked on, and the game so far.
-import ./cloth { Square }
-import ./game { Game }
+// The sampler that's being worked on, the game so far, and the tool in the player's hand.
+import extra/undo
+import ./cloth { Floss, Square }
+import ./game { Chart, Game, Mark, crosses_in }
 import ./samplers { samplers }
+import ./stroke { Stroke }
+
+pub type Tool = tear | pencil(Mark)
 
 pub var game = Game()
+var history = undo.History<Chart>.new()
+var is_tearing = false
+var chosen_mark: Mark? = none
+var stroke: Stroke? = none
 
 pub live sampler = samplers[0]
 live torn = @game.torn
 pub live evidence = @sampler.evidence(@torn)
+pub live tears_left = @game.tears_left(@sampler)
 
-pub fn tear(square: Square) { @game.tear(@sampler, square) }
+live mark = @chosen_mark else Mark.cross(@evidence.skeins[0].floss)
+pub live tool: Tool = if @is_tearing and @tears_left > 0 { :tear } else { :pencil(@mark) }
+pub live floss: Floss? = if @tool is :pencil(:cross(floss)) { floss } else { none }
+
+// The chart as it's shown, which includes a stroke that isn't finished.
+pub live chart = if @stroke is some(stroke) { stroke.applied_to(@game.chart) } else { @game.chart }
+pub live charted = crosses_in(@chart)
+pub live can_undo = @history.can_undo()
+pub live can_redo = @history.can_redo()
+
+pub fn choose_pencil(chosen: Mark) {
+  @chosen_mark = chosen
+  @is_tearing = false
+}
+
+pub fn toggle_tearing() {
+  cancel_stroke()
+  @is_tearing = not @is_tearing
+}
+
+// A tear can't be undone, so the pencil comes back to hand after each one.
+pub fn tear(square: Square) {
+  if not @game.can_tear(@sampler, square) { return }
+  @game.tear(@sampler, square)
+  @is_tearing = false
+}
+
+pub fn begin_stroke(square: Square, drawn: Mark) { @stroke = Stroke(@game.chart, square, drawn) }
+
+pub fn extend_stroke(square: Square) {
+  if edit @stroke is some(stroke) { stroke.extend_to(square) }
+}
+
+pub fn cancel_stroke() { @stroke = none }
+
+pub fn finish_stroke() {
+  if @stroke is none { return }
+  finished = copy @chart
+  @stroke = none
+  @history.record(@game.chart)
+  @game.set_chart(finished)
+}
+
+pub fn undo_stroke() {
+  cancel_stroke()
+  var earlier = copy @game.chart
+  if @history.undo(edit earlier) { @game.set_chart(earlier) }
+}
+
+pub fn redo_stroke() {
+  cancel_stroke()
+  var later = copy @game.chart
+  if @history.redo(edit later) { @game.set_chart(later) }
+}

@@ -1,0 +1,71 @@
+// The pencils, and the means to tear and to undo.
+import icons { Icon }
+import ./evidence { Skein }
+import ./game { Mark }
+import ./play
+
+pub view Toolbox() {
+  <section class="slip toolbox" aria-label="Tools">
+    <div class="pencils">
+      for skein in play.evidence.skeins key skein.floss { <ColoredPencil skein={skein}/> }
+      <Pencil mark={:dot} aria-label="Dot for a bare square">
+        <span class="swatch bare">"•"</span>
+        <span>"Bare"</span>
+      </Pencil>
+    </div>
+    <div class="others">
+      <button
+        class="tear"
+        aria-label="Tear a window"
+        aria-pressed={play.tool == :tear}
+        disabled={play.tears_left == 0}
+        on.click={play.toggle_tearing()}
+      >
+        <Icon name={icons.scan_eye}/>
+        "Tear a window"
+        <small>"{play.tears_left} left"</small>
+      </button>
+      <button
+        class="icon ghost"
+        aria-label="Undo"
+        disabled={not play.can_undo}
+        on.click={play.undo_stroke()}
+      >
+        <Icon name={icons.undo_2}/>
+      </button>
+      <button
+        class="icon ghost"
+        aria-label="Redo"
+        disabled={not play.can_redo}
+        on.click={play.redo_stroke()}
+      >
+        <Icon name={icons.redo_2}/>
+      </button>
+    </div>
+  </section>
+}
+
+view ColoredPencil(skein: Skein) {
+  live count = play.charted.count((_, floss) => floss == skein.floss)
+
+  <Pencil mark={:cross(skein.floss)} aria-label="Pencil for {skein.floss.label}">
+    <span class="swatch" style.background-color={skein.floss.color} style.color={skein.floss.ink}>
+      <Icon name={if @count == skein.crosses { icons.check } else { icons.x }}/>
+    </span>
+    <span class="tally" class.over={@count > skein.crosses}>
+      <span>"{skein.floss.label} "</span>
+      <b>"{@count}/{skein.crosses}"</b>
+    </span>
+  </Pencil>
+}
+
+view Pencil(mark: Mark, children: view(), ...button) {
+  <button
+    class="pencil"
+    aria-pressed={play.tool == :pencil(mark)}
+    on.click={play.choose_pencil(mark)}
+    ...
+  >
+    children()
+  </button>
+}

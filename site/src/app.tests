@@ -79,3 +79,25 @@ test "the second button makes a dot" {
   tab.right_click("A1")
   expect mark_at(tab, "A1") == "dot"
 }
+
+// Ada's first hole is the bottom left of her first cross, D1, and her fifth cross is A3.
+test "a tag sits on its hole until its cross is charted, and then the cross takes its number" {
+  tab = open_tab("/")
+  expect tab.texts(css(`[data-hole="0,3"] text`)) == ["5a"]
+  expect tab.attribute("A3", "aria-description") == "blank; gold 5a at bottom left"
+  click_all(tab, "A2 A3")
+  expect tab.texts(css(`[data-hole="0,3"] text`)).is_empty()
+  expect tab.texts(css(`[data-square="A3"] text`)) == ["5"]
+  expect tab.count(css(`[data-square="A2"] text`)) == 0
+}
+
+test "pointing between two numbered crosses counts the ones that lie there" {
+  tab = open_tab("/")
+  click_all(tab, "D1 A3 D2")
+  tab.hover("C3")
+  expect tab.texts(css(".count")) == ["After cross 5: 11 gold crosses, 0 charted"]
+  tab.click("B2")
+  expect tab.texts(css(".count")) == ["Between crosses 1 and 3: 1 gold cross, 1 charted"]
+  tab.hover("A1")
+  expect tab.texts(css(".count")) == ["Before cross 1: no gold crosses"]
+}

@@ -14,3 +14,16 @@
 }
 
 .aim { fill: #fffaf052; stroke: #33281c; stroke-width: 4; stroke-dasharray: 12 9 }
+.stretch { fill: #fffdf5; opacity: 0.3 }
+
+.count {
+  position: absolute;
+  inset: auto 0 1.4%;
+  width: fit-content;
+  margin: 0 auto;
+  padding: 0.1em 0.8em;
+  border-radius: 1em;
+  background: #faf4e4d9;
+  font-size: clamp(0.75rem, 2.2vmin, 1.05rem);
+  pointer-events: none;
+}

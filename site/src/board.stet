@@ -1,9 +1,11 @@
 // The back of the frame as something to work on, with a button over each square.
 import ./backing { Backing }
 import ./cloth { Square, all_squares }
-import ./markings { Marks }
+import ./markings { Marks, Tags }
+import ./clues { Clue, stretch_around }
+import ./wording
 import ./play
-import ./shapes { full_width, margin, middle_of, ragged_path, view_box }
+import ./shapes { full_width, margin, middle_of, ragged_path, squares_path, view_box }
 
 // The square that the pointer or the keyboard was last on.
 var cursor: Square? = none
@@ -12,12 +14,20 @@ var cursor: Square? = none
 const settling_time = 400.0
 var torn_at = -settling_time
 
+live stretch: Clue? = if play.floss is some(floss) and @cursor is some(square) {
+  stretch_around(play.evidence, play.charted, floss, square)
+} else {
+  none
+}
+
 pub view Board() {
   live size = play.evidence.size
 
   <Backing evidence={play.evidence} favored={play.floss}/>
   <svg class="layer" viewBox={view_box(@size)} aria-hidden="true">
-    <Marks chart={play.chart}/>
+    if @stretch is some(clue) { <path class="stretch" d={squares_path(clue.squares)}/> }
+    <Marks chart={play.chart} tags={play.tags}/>
+    <Tags tags={play.tags} charted={play.charted} size={@size}/>
     if play.tool == :tear and @cursor is some(square) and play.game.can_tear(play.sampler, square) {
       <path
         class="aim"
@@ -27,6 +37,7 @@ pub view Board() {
     }
   </svg>
   <Squares size={@size}/>
+  if @stretch is some(clue) { <p class="count">{wording.count(clue, play.charted)}</p> }
 }
 
 view Squares(size: Int) {
@@ -47,7 +58,7 @@ view Squares(size: Int) {
       <button
         class="plain"
         aria-label={square.name()}
-        aria-description={describe(square)}
+        aria-description={wording.square(square, play.chart, play.tags)}
         on.pointerdown={press(event, square)}
         // With this, the button goes on hearing a pointer that's dragged off the board.
         on.pointermove={}
@@ -55,14 +66,6 @@ view Squares(size: Int) {
       ></button>
     }
   </div>
-}
-
-fn describe(square: Square) -> Text {
-  match play.chart.get(square) {
-    some(:cross(floss)) => "{floss.label} cross"
-    some(:dot) => "dot"
-    none => "blank"
-  }
 }
 
 // The second button makes dots, whichever pencil is in hand.

@@ -2,7 +2,6 @@
 // of this color.
 import ./cloth { Corner, Floss, Hole, Picture, Square, all_squares }
 import ./evidence { Evidence, Pin, Skein }
-import ./windows { bares }
 
 // The part of a thread between two numbered crosses. Either end is none where it runs to the
 // thread's own end.
@@ -26,7 +25,7 @@ pub fn clues_of(evidence: Evidence) -> List<Clue> {
 }
 
 fn pin_clues(evidence: Evidence) -> List<Clue> {
-  evidence.pins()
+  evidence.tags()
     .map(pin => Clue { floss: pin.floss, squares: [pin.square], count: 1, source: :pinned(pin) })
 }
 
@@ -35,13 +34,22 @@ fn hole_clues(evidence: Evidence, floss: Floss) -> List<Clue> {
   numbers = evidence.numbers(floss)
   all_squares(evidence.size).filter(square => not numbers.has(square)).filter_map(square => {
     holes = Corner.all.map(corner => square.hole(corner))
-    hole = try holes.first_where(hole => evidence.windows.any(window => bares(window, hole)))
+    hole = try holes.first_where(hole => evidence.is_bared(hole))
     some(Clue { floss, squares: [square], count: 0, source: :unused_hole(hole) })
   })
 }
 
+// The stretch that a square is in, going only by the numbered crosses that have been charted.
+pub fn stretch_around(evidence: Evidence, charted: Picture, floss: Floss, square: Square) -> Clue? {
+  skein = try evidence.skeins.first_where(skein => skein.floss == floss)
+  var numbers = evidence.numbers(floss)
+  numbers.retain((pinned, _) => charted.get(pinned) == floss)
+  if numbers.is_empty() { return none }
+  stretch_clues(evidence, skein, numbers).first_where(clue => clue.squares.has(square))
+}
+
 // Crosses are numbered along the route, so the numbers of two say how many lie between them.
-pub fn stretch_clues(evidence: Evidence, skein: Skein, numbers: Map<Square, Int>) -> List<Clue> {
+fn stretch_clues(evidence: Evidence, skein: Skein, numbers: Map<Square, Int>) -> List<Clue> {
   var clues = List<Clue>(), squares = List<Square>()
   var after: Int? = none
   for square in evidence.stitcher.route.squares(evidence.size) {

@@ -1,9 +1,9 @@
 // All that the player can know about a sampler without turning it round. The hints are given only
 // this, and never the picture.
-import ./cloth { Floss, Picture, Square }
+import ./cloth { Floss, Hole, Picture, Square }
 import ./habits { Stitcher, corner_of }
 import ./thread { Pass, Stitch, sew }
-import ./windows { shows }
+import ./windows { bares, shows }
 
 // A color, and how many crosses were sewn with it.
 pub data Skein { floss: Floss, crosses: Int }
@@ -69,6 +69,28 @@ pub fn Evidence.pins(self) -> List<Pin> {
 fn Evidence.pin(self, floss: Floss, pass: Pass) -> Pin {
   Pin { floss, square: pass.hole.square(corner_of(@stitcher, pass.step)), pass }
 }
+
+// One pin for each pinned cross, which is all that the page needs to label. They're chosen to be in
+// the windows if they can, and then to share as few holes as they can.
+pub fn Evidence.tags(self) -> List<Pin> {
+  var choices = Map<Square, List<Pin>>()
+  for pin in @pins() {
+    edit pins = choices.get_or_insert(pin.square, [])
+    if not pins.has(pin) { pins.push(pin) }
+  }
+
+  var tags = List<Pin>()
+  for pins in choices.values().sorted_by(pins => pins.count(pin => @is_bared(pin.pass.hole))) {
+    best = pins.min_by(
+      pin => (not @is_bared(pin.pass.hole), tags.count(tag => tag.pass.hole == pin.pass.hole))
+    )
+    tags.push(best else panic("a pinned cross has a pin"))
+  }
+
+  tags.sorted_by(tag => (Int(tag.floss), tag.pass.cross))
+}
+
+pub fn Evidence.is_bared(self, hole: Hole) -> Bool { @windows.any(window => bares(window, hole)) }
 
 // The number of each pinned cross in its thread.
 pub fn Evidence.numbers(self, floss: Floss) -> Map<Square, Int> {

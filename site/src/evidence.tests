@@ -49,3 +49,9 @@ test "every cross that touches a window is pinned" (trial: Trial) {
     }
   }
 }
+
+test "each pinned cross gets exactly one tag, and it's one of its own pins" (trial: Trial) {
+  (pins, tags) = (trial.evidence().pins(), trial.evidence().tags())
+  expect tags.all(tag => pins.has(tag))
+  expect pins.all(pin => tags.count(tag => tag.square == pin.square) == 1)
+}

@@ -6,3 +6,14 @@
 @keyframes press {
   from { scale: 0.6 }
 }
+
+text { text-anchor: middle; dominant-baseline: central; font-family: system-ui, sans-serif; font-weight: 700 }
+.chip text { font-size: 34px }
+
+.tag { font-size: 21px }
+.tag rect { stroke: #fffaf0; stroke-width: 5; paint-order: stroke }
+.tags { filter: drop-shadow(0 1px 2px #2d1a05b3) }
+
+@media (max-width: 32rem) {
+  .tags { scale: 1.4 }
+}

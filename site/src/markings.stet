@@ -1,20 +1,55 @@
-// What the player has put on the paper.
-import ./cloth { Square }
+// What's written on the paper: the player's marks, and the numbers of the holes.
+import ./cloth { Hole, Picture, Square }
+import ./evidence { Pin }
 import ./game { Chart, Mark }
-import ./shapes { middle_of }
+import ./shapes { full_width, middle_of, point_of }
 
-pub view Marks(chart: Chart) {
-  for square, mark in chart key square.name() { <Chip square={square} mark={mark}/> }
+// A cross that's been charted where its tag says takes over the tag's number.
+pub view Marks(chart: Chart, tags: [Pin]) {
+  for square, mark in chart key square.name() {
+    tag = tags.first_where(tag => tag.square == square and mark == :cross(tag.floss))
+    <Chip square={square} mark={mark} number={tag.map(it => it.pass.cross)}/>
+  }
 }
 
-view Chip(square: Square, mark: Mark) {
-  <g transform="translate({middle_of(square).text()})">
+view Chip(square: Square, mark: Mark, number: Int?) {
+  <g transform="translate({middle_of(square).text()})" data-square={square.name()}>
     match mark {
       :cross(floss) => <g class="chip">
         <rect x="-29" y="-29" width="58" height="58" rx="9" fill={floss.color}/>
-        <path d="M-12 -12l24 24m0 -24l-24 24" stroke={floss.ink}/>
+        if number is some(shown) {
+          <text fill={floss.ink}>"{shown}"</text>
+        } else {
+          <path d="M-11 -11l22 22m0 -22l-22 22" stroke={floss.ink}/>
+        }
       </g>
       :dot => <circle class="dot" r="7"/>
     }
+  </g>
+}
+
+// The numbers of the holes whose crosses are still to be charted.
+pub view Tags(tags: [Pin], charted: Picture, size: Int) {
+  live waiting = tags.filter(tag => charted.get(tag.square) != tag.floss)
+
+  for hole in Set.of(@waiting.map(tag => tag.pass.hole)) key "{hole.x},{hole.y}" {
+    <TagStack hole={hole} tags={@waiting.filter(tag => tag.pass.hole == hole)} size={size}/>
+  }
+}
+
+// Tags are scaled so that they're about as large on the screen for any size of cloth.
+view TagStack(hole: Hole, tags: [Pin], size: Int) {
+  scale = (F64(full_width(size)) / 1000.0).sqrt()
+
+  <g transform="translate({point_of(hole).text()}) scale({scale})" data-hole="{hole.x},{hole.y}">
+    <g class="tags">
+      for i, tag in tags key tag.square.name() {
+        width = 16 + 13 * tag.pass.name().size
+        <g class="tag" transform="translate(0 {30 * i - 15 * (tags.size - 1)})">
+          <rect x={-width / 2} y="-14" width={width} height="28" rx="14" fill={tag.floss.color}/>
+          <text fill={tag.floss.ink}>{tag.pass.name()}</text>
+        </g>
+      }
+    </g>
   </g>
 }

@@ -16,6 +16,7 @@ var stroke: Stroke? = none
 pub live sampler = samplers[0]
 live torn = @game.torn
 pub live evidence = @sampler.evidence(@torn)
+pub live tags = @evidence.tags()
 pub live tears_left = @game.tears_left(@sampler)
 
 live mark = @chosen_mark else Mark.cross(@evidence.skeins[0].floss)

@@ -32,6 +32,12 @@ pub fn grid_path(size: Int) -> Text {
   List.filled_by(size + 1, i => "M0 {i * unit}h{size * unit}M{i * unit} 0v{size * unit}").join("")
 }
 
+pub fn squares_path(squares: [Square]) -> Text {
+  squares
+    .map(square => "M{square.column * unit} {square.row * unit}h{unit}v{unit}h-{unit}z")
+    .join("")
+}
+
 // A strand bows a little, so that two which join the same holes can both be seen.
 pub fn strand_path(strand: Stitch) -> Text {
   (from, to) = (point_of(strand.from.hole), point_of(strand.to.hole))

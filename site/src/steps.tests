@@ -16,5 +16,5 @@ pub fn windows(tab: BrowserTab) -> Int { tab.count(css("#torn-face .tear")) }
 pub fn tallies(tab: BrowserTab) -> List<Text> { tab.texts(css(".tally b")) }
 
 pub fn mark_at(tab: BrowserTab, name: Str) -> Text {
-  tab.attribute(name, "aria-description") else ""
+  (tab.attribute(name, "aria-description") else "").cut(';').0
 }

@@ -1,5 +1,7 @@
 import ./board { Board }
 import ./fabric { Weave }
+import ./play
+import ./stitcher_card { StitcherCard }
 import ./toolbox { Toolbox }
 
 view Page() {
@@ -9,6 +11,7 @@ view Page() {
     <main>
       <div class="stage"><div class="frame"><div class="opening"><Board/></div></div></div>
       <div class="desk">
+        <StitcherCard sampler={play.sampler}/>
         <Toolbox/>
       </div>
     </main>

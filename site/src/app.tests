@@ -101,3 +101,11 @@ test "pointing between two numbered crosses counts the ones that lie there" {
   tab.hover("A1")
   expect tab.texts(css(".count")) == ["Before cross 1: no gold crosses"]
 }
+
+test "the card gives the stitcher's habits" {
+  tab = open_tab("/")
+  expect tab.texts(css(".stitcher h2")) == ["Ada Finch, 1838"]
+  expect tab.name_of(css(".cross"))
+    == "a is bottom left, b is top right, c is bottom right, d is top left"
+  expect tab.texts(css(`.cross [transform="translate(0.0 100.0)"]`)) == ["a"]
+}

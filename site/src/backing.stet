@@ -3,7 +3,7 @@ import ./cloth { Floss, Square, column_name }
 import ./evidence { Evidence }
 import ./fabric { Linen, Strand }
 import ./shapes {
-  full_width, grid_path, margin, middle_of, ragged_path, strand_path, unit, view_box,
+  arrows_path, full_width, grid_path, margin, middle_of, ragged_path, strand_path, unit, view_box,
 }
 
 // The ridges of the `favored` color are drawn more boldly than the rest.
@@ -37,6 +37,7 @@ pub view Backing(evidence: Evidence, favored: Floss?) {
       }
     </g>
     <Rulers size={size}/>
+    <path class="arrows" d={arrows_path(evidence.stitcher.route, size)}/>
   </svg>
 }
 

@@ -2,6 +2,7 @@
 import math { tau }
 import random
 import ./cloth { Hole, Square }
+import ./habits { Route }
 import ./thread { Stitch }
 import ./windows
 
@@ -36,6 +37,32 @@ pub fn squares_path(squares: [Square]) -> Text {
   squares
     .map(square => "M{square.column * unit} {square.row * unit}h{unit}v{unit}h-{unit}z")
     .join("")
+}
+
+// An arrow in the margin at the start of each line of a route.
+pub fn arrows_path(route: Route, size: Int) -> Text {
+  var path = "", line = -1
+  for square in route.squares(size) {
+    if route.place(square).0 == line { continue }
+    line = route.place(square).0
+    (dx, dy) = heading(route, square)
+    middle = middle_of(square)
+    tip = Point { x: middle.x - dx * 60.0, y: middle.y - dy * 60.0 }
+    path.add("M{tip.text()}l{-dx * 26.0} {-dy * 26.0}")
+    path.add("M{tip.text()}m{dy * 7.0 - dx * 10.0} {-dx * 7.0 - dy * 10.0}L{tip.text()}")
+    path.add("l{-dy * 7.0 - dx * 10.0} {dx * 7.0 - dy * 10.0}")
+  }
+
+  path
+}
+
+fn heading(route: Route, square: Square) -> (F64, F64) {
+  match route {
+    :furrows if square.row % 2 == 1 => (-1.0, 0.0)
+    :rows | :furrows => (1.0, 0.0)
+    :columns => (0.0, 1.0)
+    :slants => (-0.9, 0.9)
+  }
 }
 
 // A strand bows a little, so that two which join the same holes can both be seen.

@@ -12,6 +12,7 @@
   --cream: #faf4e4;
   --ink: #33281c;
   --faded-ink: #6b5a43;
+  --secondary: #ede2c6;
   --gilt: #e8c877;
 }
 

@@ -1,3 +1,4 @@
+import ./advice_note { AdviceNote }
 import ./board { Board }
 import ./fabric { Weave }
 import ./play
@@ -13,6 +14,7 @@ view Page() {
       <div class="desk">
         <StitcherCard sampler={play.sampler}/>
         <Toolbox/>
+        <AdviceNote/>
       </div>
     </main>
   </div>

@@ -1,4 +1,6 @@
 // The back of the frame as something to work on, with a button over each square.
+import ./advice
+import ./advice_note { Pointer }
 import ./backing { Backing }
 import ./cloth { Square, all_squares }
 import ./markings { Marks, Tags }
@@ -20,13 +22,20 @@ live stretch: Clue? = if play.floss is some(floss) and @cursor is some(square) {
   none
 }
 
+live lit: List<Square> = if @stretch is some(clue) and advice.hint is none {
+  clue.squares
+} else {
+  advice.stretch
+}
+
 pub view Board() {
   live size = play.evidence.size
 
   <Backing evidence={play.evidence} favored={play.floss}/>
   <svg class="layer" viewBox={view_box(@size)} aria-hidden="true">
-    if @stretch is some(clue) { <path class="stretch" d={squares_path(clue.squares)}/> }
+    <path class="stretch" d={squares_path(@lit)}/>
     <Marks chart={play.chart} tags={play.tags}/>
+    if advice.hint is some(hint) { <Pointer hint={hint}/> }
     <Tags tags={play.tags} charted={play.charted} size={@size}/>
     if play.tool == :tear and @cursor is some(square) and play.game.can_tear(play.sampler, square) {
       <path
@@ -37,7 +46,9 @@ pub view Board() {
     }
   </svg>
   <Squares size={@size}/>
-  if @stretch is some(clue) { <p class="count">{wording.count(clue, play.charted)}</p> }
+  if @stretch is some(clue) and advice.hint is none {
+    <p class="count">{wording.count(clue, play.charted)}</p>
+  }
 }
 
 view Squares(size: Int) {
@@ -96,10 +107,7 @@ fn click(event: PointerEvent, square: Square) {
       play.tear(square)
       @torn_at = event.time_stamp
     }
-    :pencil(mark) if event.click_count == 0 => {
-      play.begin_stroke(square, mark)
-      play.finish_stroke()
-    }
+    :pencil(mark) if event.click_count == 0 => play.toggle(square, mark)
     else => return
   }
 }

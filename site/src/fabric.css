@@ -5,3 +5,5 @@
 .core { stroke-width: var(--ply, 13px) }
 .yarn .twist { stroke: #0000001f; stroke-width: calc(var(--ply, 13px) - 2px); stroke-linecap: butt; stroke-dasharray: 2.5 9 }
 .sheen { stroke: #ffffff42; stroke-width: calc(var(--ply, 13px) / 4); translate: -1px -2px }
+
+.miniature { display: block; background: #f3ead3; stroke-width: 42; stroke-linecap: round }

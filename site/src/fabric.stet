@@ -1,6 +1,6 @@
 // Linen and thread, as they're drawn on both sides of the sampler.
-import ./cloth { Floss }
-import ./shapes { full_width, margin, point_of, strand_path, unit }
+import ./cloth { Floss, Picture }
+import ./shapes { full_width, margin, middle_of, point_of, strand_path, unit }
 import ./thread { Stitch }
 
 // The patterns that the drawings share. Draw this once on the page.
@@ -37,6 +37,15 @@ pub view Yarn(path: Str, floss: Floss, ...g) {
     <path class="twist" d={path}/>
     <path class="sheen" d={path}/>
   </g>
+}
+
+// A whole picture, small.
+pub view Miniature(picture: Picture, size: Int, ...svg) {
+  <svg class="miniature" viewBox="-60 -60 {size * unit + 120} {size * unit + 120}" role="img" ...>
+    for square, floss in picture key square.name() {
+      <path d="M{middle_of(square).text()}m-31 -31l62 62m0 -62l-62 62" stroke={floss.color}/>
+    }
+  </svg>
 }
 
 // A stitch on the back, or the knot at an end of the thread.

@@ -10,7 +10,8 @@ import ./search { Search, Supposition }
 const sample_size = 40
 
 // A hint with no clue was settled by the search, which found no other way to sew the sampler.
-pub data Certainty { square: Square, floss: Floss, clue: Clue? }
+// `excluded` has those of the clue's squares that can't take its color.
+pub data Certainty { square: Square, floss: Floss, clue: Clue? = none, excluded: List<Square> = [] }
 
 // `rival` fits the visible thread just as well, and doesn't have this cross.
 pub data Guess { square: Square, floss: Floss, votes: Int, out_of: Int, rival: Picture }
@@ -34,7 +35,8 @@ fn plain_hint(deduction: Deduction, charted: Picture) -> Hint? {
 
   for square, clue in deduction.crosses {
     if charted.get(square) != clue.floss {
-      return :forced(Certainty { square, floss: clue.floss, clue })
+      excluded = clue.squares.filter(other => not deduction.allows(other, clue.floss))
+      return :forced(Certainty { square, floss: clue.floss, clue, excluded })
     }
   }
 
@@ -48,7 +50,7 @@ fn searched_hint(search: Search, charted: Picture) -> Hint {
     if pictures.any(picture => picture.get(square) == floss) { continue }
     match search.find_supposing(Supposition { square, floss, is_cross: true }, edit rng) {
       :found(picture) => pictures.push(picture)
-      :impossible => return :mistaken(Certainty { square, floss, clue: none })
+      :impossible => return :mistaken(Certainty { square, floss })
       :gave_up => continue
     }
   }
@@ -57,7 +59,7 @@ fn searched_hint(search: Search, charted: Picture) -> Hint {
     if pictures.any(picture => picture.get(square) != floss) { continue }
     match search.find_supposing(Supposition { square, floss, is_cross: false }, edit rng) {
       :found(picture) => pictures.push(picture)
-      :impossible => return :forced(Certainty { square, floss, clue: none })
+      :impossible => return :forced(Certainty { square, floss })
       :gave_up => continue
     }
   }

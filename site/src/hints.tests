@@ -48,7 +48,7 @@ test "a cross can be forced by a strand that isn't there" {
   // The last cross might be at A5, E4 or E5, but the way from B4 to column E leads past a window.
   evidence = observe(read_pattern("..... r.... ..... .r... r...."), 5, :ada, [at("E1"), at("C4")])
   expect forced_hint(evidence, read_pattern("..... ..... ..... .r... ....."))
-    == :forced(Certainty { square: at("A5"), floss: :madder, clue: none })
+    == :forced(Certainty { square: at("A5"), floss: :madder })
 }
 
 test "with every cross forced, none is called likely" {

@@ -62,6 +62,12 @@ pub fn finish_stroke() {
   @game.set_chart(finished)
 }
 
+// Marks one square, or rubs it out if it has that mark already.
+pub fn toggle(square: Square, drawn: Mark) {
+  begin_stroke(square, drawn)
+  finish_stroke()
+}
+
 pub fn undo_stroke() {
   cancel_stroke()
   var earlier = copy @game.chart
@@ -73,3 +79,5 @@ pub fn redo_stroke() {
   var later = copy @game.chart
   if @history.redo(edit later) { @game.set_chart(later) }
 }
+
+pub fn count_hint() { @game.count_hint() }

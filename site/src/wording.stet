@@ -3,6 +3,8 @@ import ./cloth { Corner, Floss, Picture, Square }
 import ./clues { Clue, Stretch }
 import ./evidence { Pin }
 import ./game { Chart }
+import ./habits { Stitcher, corner_of }
+import ./hints { Certainty, Guess, Hint }
 
 fn crosses(count: Int, floss: Floss) -> Text {
   if count == 0 { return "no {floss.label} crosses" }
@@ -40,4 +42,59 @@ pub fn square(place: Square, chart: Chart, tags: [Pin]) -> Text {
       .map(tag => "; {tag.floss.label} {tag.pass.name()} at {corner.label}")
   )
   mark + at_corners.join("")
+}
+
+pub fn headline(hint: Hint) -> Text {
+  match hint {
+    :forced(cross) => "Forced: {cross.square.name()} is {cross.floss.label}."
+    :mistaken(cross) => "Ruled out: {cross.square.name()} isn't {cross.floss.label}."
+    :likely(guess) => "Only likely: {guess.square.name()} may be {guess.floss.label}."
+    :none_forced => "No other forced cross was found."
+    :none_likely => "No guess stands out."
+  }
+}
+
+pub fn reason(hint: Hint, stitcher: Stitcher) -> Text {
+  match hint {
+    :forced(cross) => why_forced(cross, stitcher)
+    :mistaken(cross) => why_mistaken(cross)
+    :likely(guess) => why_likely(guess)
+    :none_forced => "To go further, tear a window if you have one left, or make a guess."
+    :none_likely => "Apart from what's forced, no uncharted cross has better than even odds."
+  }
+}
+
+pub fn reading(pin: Pin, stitcher: Stitcher) -> Text {
+  corner = corner_of(stitcher, pin.pass.step)
+  "The {pin.floss.label} tag {pin.pass.name()} is on hole {pin.pass.step.name} of cross {pin.pass.cross}, which is that cross's {corner.label} corner."
+}
+
+fn tally(stretch: Stretch, clue: Clue) -> Text {
+  "{span(stretch)} there {if clue.count == 1 { "is" } else { "are" }} {crosses(clue.count, clue.floss)}"
+}
+
+fn why_forced(cross: Certainty, stitcher: Stitcher) -> Text {
+  clue = cross.clue
+    else return "Without it, the thread would have to show where it doesn't, or the crosses wouldn't all fit."
+  match clue.source {
+    :pinned(pin) => reading(pin, stitcher)
+    :counted(stretch) => "{tally(stretch, clue)}, and room for just that many in the lit squares."
+    :unused_hole(_) => panic("an unused hole forces no cross")
+  }
+}
+
+fn why_mistaken(cross: Certainty) -> Text {
+  clue = cross.clue
+    else return "With it, the thread would have to show where it doesn't, or the crosses wouldn't all fit."
+  match clue.source {
+    :unused_hole(_) =>
+      "Such a cross would have left a strand of its own at the ringed hole, and it hasn't."
+    :counted(stretch) if clue.count == 0 => "{tally(stretch, clue)}."
+    :counted(stretch) => "{tally(stretch, clue)}, which other squares are forced to have."
+    :pinned(_) => panic("a pin rules out no cross of its own color")
+  }
+}
+
+fn why_likely(guess: Guess) -> Text {
+  "It's in {guess.votes} of {guess.out_of} trial charts that fit the thread. But this one fits too, without it."
 }

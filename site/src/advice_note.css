@@ -1,0 +1,22 @@
+.advice { display: grid; gap: 0.5rem }
+.note { display: flex; align-items: start; gap: 0.75rem; min-height: 5.5rem }
+.note p { flex: 1; margin: 0; line-height: 1.35 }
+.note strong { display: block }
+.rival { flex: none; width: 5.5rem; outline: 1.5px dashed var(--faded-ink) }
+
+.questions { display: flex; align-items: center; gap: 0.4rem }
+.questions span { margin-inline-end: 0.2rem; color: var(--faded-ink); font-style: italic }
+.questions button { flex: 1; padding-inline: 0.4rem; border: 1.5px solid var(--wall); background: none }
+.questions button:hover { background: var(--secondary) }
+.questions .unsure { border-style: dashed }
+
+.box { fill-opacity: 0.4; stroke: var(--wall); stroke-width: 7; animation: beckon 0.5s ease-out }
+.likely .box { fill-opacity: 0.2; stroke-dasharray: 14 10 }
+.mistaken .box { fill: none; stroke: #c0140c }
+text { fill: var(--wall); stroke: var(--cream); stroke-width: 7; paint-order: stroke; font-size: 54px; font-weight: 700; text-anchor: middle; dominant-baseline: central }
+.ring { fill: #fffaf099; stroke: var(--wall); stroke-width: 5 }
+.excluded { stroke: var(--wall); stroke-width: 4; stroke-linecap: round; opacity: 0.6 }
+
+@keyframes beckon {
+  from { scale: 1.8; opacity: 0 }
+}

@@ -1,0 +1,90 @@
+// Hints as they're shown: a note on the desk, and a pointer on the paper.
+import ./advice
+import ./cloth { Floss, Hole, Square }
+import ./coaching
+import ./fabric { Miniature }
+import ./hints { Certainty, Hint }
+import ./play
+import ./shapes { middle_of, point_of }
+import ./wording
+
+pub view AdviceNote() {
+  <section class="slip advice" aria-label="Advice">
+    <div class="note" role="status">
+      if play.tool == :tear {
+        <p>
+          "Choose a square to tear open. You'll see its four holes, and any strand that passes by. Paper can't be mended."
+        </p>
+      } else if advice.hint is some(hint) {
+        <HintText hint={hint}/>
+      } else {
+        <p>{coaching.next_step(play.evidence, play.charted, play.tears_left)}</p>
+      }
+    </div>
+    <div class="questions">
+      <span>"Hints"</span>
+      <button class="sure" on.click={advice.ask(:what_is_forced)}>"What's forced?"</button>
+      <button class="unsure" on.click={advice.ask(:what_is_likely)}>"What's likely?"</button>
+    </div>
+  </section>
+}
+
+view HintText(hint: Hint) {
+  <p>
+    <strong>{wording.headline(hint)}</strong>
+    " "
+    <span class="reason">{wording.reason(hint, play.evidence.stitcher)}</span>
+    " "
+    match hint {
+      :forced(_) | :likely(_) => <button class="link" on.click={advice.follow()}>"Chart it"</button>
+      :mistaken(_) => <button class="link" on.click={advice.follow()}>"Rub it out"</button>
+      :none_forced | :none_likely => ""
+    }
+  </p>
+  if hint is :likely(guess) {
+    <Miniature
+      class="rival"
+      picture={guess.rival}
+      size={play.evidence.size}
+      aria-label="Another chart that fits"
+    />
+  }
+}
+
+// A forced cross has a solid box round it, and a likely one has a broken box and a question mark.
+pub view Pointer(hint: Hint) {
+  match hint {
+    :forced(cross) => <g>
+      <Grounds cross={cross}/>
+      <Box class="forced" square={cross.square} floss={cross.floss} sign="!"/>
+    </g>
+    :mistaken(cross) => <g>
+      <Grounds cross={cross}/>
+      <Box class="mistaken" square={cross.square} floss={cross.floss} sign=""/>
+    </g>
+    :likely(guess) => <Box class="likely" square={guess.square} floss={guess.floss} sign="?"/>
+    :none_forced | :none_likely => <g/>
+  }
+}
+
+view Box(square: Square, floss: Floss, sign: Str, ...g) {
+  <g transform="translate({middle_of(square).text()})" data-hinted={square.name()} ...>
+    <rect class="box" x="-44" y="-44" width="88" height="88" rx="10" fill={floss.color}/>
+    <text>{sign}</text>
+  </g>
+}
+
+view Grounds(cross: Certainty) {
+  for square in cross.excluded key square.name() {
+    <path class="excluded" d="M{middle_of(square).text()}m-40 40l80 -80"/>
+  }
+  match cross.clue?.source {
+    some(:pinned(pin)) => <Ring hole={pin.pass.hole}/>
+    some(:unused_hole(hole)) => <Ring hole={hole}/>
+    else => <g/>
+  }
+}
+
+view Ring(hole: Hole) {
+  <circle class="ring" cx={point_of(hole).x} cy={point_of(hole).y} r="38"/>
+}

@@ -1,0 +1,29 @@
+// What to do next, in words that give away nothing that isn't in plain view.
+import ./cloth { Picture }
+import ./evidence { Evidence }
+import ./wording
+
+pub fn next_step(evidence: Evidence, charted: Picture, tears_left: Int) -> Text {
+  waiting = evidence.tags().filter(tag => charted.get(tag.square) != tag.floss)
+  if charted.is_empty()
+      and waiting.first_where(tag => tag.floss == evidence.skeins[0].floss) is some(tag) {
+    return "{wording.reading(tag, evidence.stitcher)} So chart {tag.square.name()} in {tag.floss.label} to begin."
+  }
+
+  if not waiting.is_empty() {
+    return "Every tag is on a corner of a cross, and the stitcher's card says which. {waiting.size} left to chart."
+  }
+
+  if evidence.fits(charted) {
+    return "Your chart fits all the thread that you can see. Turn the frame when you're ready."
+  }
+
+  if evidence.skeins.all(
+    skein => charted.count((_, floss) => floss == skein.floss) >= skein.crosses
+  ) {
+    return "Your chart has crosses enough, but it doesn't fit the thread. Check the counts between the numbers."
+  }
+
+  last_resort = if tears_left > 0 { "tear another window" } else { "guess from the animal's shape" }
+  "Crosses are numbered along the route. Point between two numbers to count what's missing, or {last_resort}."
+}

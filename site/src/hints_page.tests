@@ -1,0 +1,79 @@
+import test_tabs { BrowserTab, css, open_tab }
+import ./app
+import ./steps { click_all, mark_at, tallies, tear_at }
+
+with test_tabs
+
+fn headline(tab: BrowserTab) -> List<Text> { tab.texts(css(".note strong")) }
+
+fn reason(tab: BrowserTab) -> List<Text> { tab.texts(css(".reason")) }
+
+// The crosses that the duckling's old tear pins.
+fn chart_the_tags(tab: BrowserTab) {
+  click_all(tab, "D1 E1 D2 E2 A3 D3 E3 A4")
+  tab.click("Pencil for orange")
+  click_all(tab, "F2 C6")
+  tab.click("Pencil for gold")
+}
+
+test "the note starts the player off, and follows their progress" {
+  tab = open_tab("/")
+  expect tab.has_text(
+    css(".note"),
+    "The gold tag 1a is on hole a of cross 1, which is that cross's bottom left corner. So chart D1 in gold",
+  )
+  tab.click("D1")
+  expect tab.has_text(css(".note"), " 9 left to chart.")
+  tab.click("D1")
+  chart_the_tags(tab)
+  expect tab.has_text(css(".note"), "or tear another window.")
+}
+
+test "a forced hint reads a tag, points at its square and can be charted" {
+  tab = open_tab("/")
+  tab.click("What's forced?")
+  expect headline(tab) == ["Forced: F2 is orange."]
+  expect reason(tab)
+    == ["The orange tag 1d is on hole d of cross 1, which is that cross's top left corner."]
+  expect tab.count(css(`.forced[data-hinted="F2"]`)) == 1
+  expect (tab.attribute(css(".ring"), "cx"), tab.attribute(css(".ring"), "cy")) == ("500", "100")
+  tab.click("Chart it")
+  expect mark_at(tab, "F2") == "orange cross" and headline(tab).is_empty()
+}
+
+test "a forced hint counts, once the tags are charted" {
+  tab = open_tab("/")
+  tear_at(tab, "B5")
+  chart_the_tags(tab)
+  click_all(tab, "B4 C4 E4 B5 C5 D5")
+  tab.click("Pencil for orange")
+  click_all(tab, "D6")
+  tab.click("What's forced?")
+  expect headline(tab) == ["Forced: D4 is gold."]
+  expect reason(tab) == [
+    "Between crosses 10 and 12 there is 1 gold cross, and room for just that many in the lit squares.",
+  ]
+  expect tab.attribute(css(".stretch"), "d") == "M300 300h100v100h-100z"
+}
+
+test "a cross that can't be there is pointed out first" {
+  tab = open_tab("/")
+  tab.click("C2")
+  tab.click("What's forced?")
+  expect headline(tab) == ["Ruled out: C2 isn't gold."]
+  tab.click("Rub it out")
+  expect tallies(tab) == ["0/16", "0/3"]
+}
+
+test "when nothing more is forced, a likely cross is shown as a guess, with its rival" {
+  tab = open_tab("/")
+  chart_the_tags(tab)
+  tab.click("What's forced?")
+  expect headline(tab) == ["No other forced cross was found."]
+  tab.click("What's likely?")
+  expect headline(tab)[0].starts_with("Only likely: ")
+  expect tab.count(css(".likely")) == 1 and tab.count(css(".forced")) == 0
+  expect tab.count(css(".rival path")) == 19
+  tear_at(tab, "B5")
+  expect headline(tab).is_empty() and tab.count(css(".likely")) == 0
+}

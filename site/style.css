@@ -43,13 +43,21 @@ body {
 /* A slip of card on the desk. */
 .slip { margin: 0; padding: 0.75rem 1rem; border-radius: var(--radius); background: var(--cream); box-shadow: 0 2px 8px #0006 }
 
+.stage { perspective: 2400px }
+.swivel { display: grid; transform-style: preserve-3d; transition: transform 1.1s ease-in-out }
+.swivel.turned { transform: rotateY(180deg) }
+
 /* The frame's four sides are borders, which gives it mitered corners. */
 .frame {
-  position: relative;
+  grid-area: 1 / 1;
+  backface-visibility: hidden;
   border: clamp(8px, 2.2vmin, 20px) solid;
   border-color: #8d6a44 #74532f #63452a #7f5d39;
   box-shadow: 0 0 0 1px #2a1b0c, 0 14px 30px #0009;
 }
+
+.frame.gilded { transform: rotateY(180deg); border-color: #e3c16f #c39a42 #a67c2c #d4ae58; outline: 3px ridge #f2da96; outline-offset: -7px; pointer-events: none }
+.gilded .opening { background: #efe5cd }
 
 .opening { position: relative; aspect-ratio: 1; background: #d3b383; user-select: none }
 .opening::after { content: ""; position: absolute; inset: 0; box-shadow: inset 0 2px 14px #2d1a0580; pointer-events: none }

@@ -7,3 +7,7 @@
 .sheen { stroke: #ffffff42; stroke-width: calc(var(--ply, 13px) / 4); translate: -1px -2px }
 
 .miniature { display: block; background: #f3ead3; stroke-width: 42; stroke-linecap: round }
+
+.plump { stroke: #2b1c0a40; stroke-width: 5; paint-order: stroke }
+.furrows { fill: none; stroke: #1a0d0038; stroke-width: 2 }
+.gleams { fill: none; stroke: #ffffff3d; stroke-width: 3.5; stroke-linecap: round }

@@ -13,8 +13,8 @@ pub view Weave() {
     </pattern>
     <pattern id="linen" x="-50" y="-50" width={unit} height={unit} patternUnits="userSpaceOnUse">
       <rect width={unit} height={unit} fill="url(#threads)"/>
-      <circle cx="50" cy="50" r="9" fill="#cdbd98"/>
-      <circle cx="50" cy="50" r="5.5" fill="#6f5f43"/>
+      <circle cx="50" cy="50" r="8" fill="#dccdaa"/>
+      <circle cx="50" cy="50" r="4.5" fill="#97835e"/>
     </pattern>
   </svg>
 }
@@ -36,6 +36,28 @@ pub view Yarn(path: Str, floss: Floss, ...g) {
     <path class="core" d={path} stroke={floss.color}/>
     <path class="twist" d={path}/>
     <path class="sheen" d={path}/>
+  </g>
+}
+
+// The first `part` of a stitch on the front, which is plump in the middle and pinched at its holes.
+pub view Leg(stitch: Stitch, part: F64 = 1.0, ...g) {
+  (from, to) = (point_of(stitch.from.hole), point_of(stitch.to.hole))
+  angle = (to.y - from.y).atan2(to.x - from.x).to_degrees()
+
+  <g transform="translate({from.text()}) rotate({angle.round()}) scale({part} 1)" ...>
+    <path
+      class="plump"
+      d="M3 -4C18 -31 123 -31 138 -4V4C123 31 18 31 3 4Z"
+      fill={stitch.floss.color}
+    />
+    <path
+      class="furrows"
+      d="M4 -2C25 -20 110 -14 137 -1M4 0C40 -4 100 6 137 0M4 2C30 14 115 21 137 2"
+    />
+    <path
+      class="gleams"
+      d="M30 -15C55 -20 85 -20 112 -15M34 -6C55 -8 85 -6 108 -4M36 5C55 7 85 10 106 9M40 16C58 19 80 20 98 19"
+    />
   </g>
 }
 

@@ -1,7 +1,7 @@
 // The sampler that's being worked on, the game so far, and the tool in the player's hand.
 import extra/undo
 import ./cloth { Floss, Square }
-import ./game { Chart, Game, Mark, crosses_in }
+import ./game { Chart, Game, Mark, crosses_in, wrong_squares }
 import ./samplers { samplers }
 import ./stroke { Stroke }
 
@@ -14,6 +14,7 @@ var chosen_mark: Mark? = none
 var stroke: Stroke? = none
 
 pub live sampler = samplers[0]
+pub live picture = @sampler.picture()
 live torn = @game.torn
 pub live evidence = @sampler.evidence(@torn)
 pub live tags = @evidence.tags()
@@ -26,6 +27,7 @@ pub live floss: Floss? = if @tool is :pencil(:cross(floss)) { floss } else { non
 // The chart as it's shown, which includes a stroke that isn't finished.
 pub live chart = if @stroke is some(stroke) { stroke.applied_to(@game.chart) } else { @game.chart }
 pub live charted = crosses_in(@chart)
+pub live wrong = wrong_squares(@charted, @picture, @evidence.size)
 pub live can_undo = @history.can_undo()
 pub live can_redo = @history.can_redo()
 
@@ -81,3 +83,8 @@ pub fn redo_stroke() {
 }
 
 pub fn count_hint() { @game.count_hint() }
+
+pub fn turn() {
+  cancel_stroke()
+  @game.turn()
+}

@@ -1,0 +1,113 @@
+// Turning the frame round, and what's on the desk afterward.
+import icons { Icon }
+import widgets/dialog
+import ./fabric { Miniature }
+import ./front { BareBack }
+import ./game { Honor }
+import ./patterns { mirrored }
+import ./play
+import ./sewing
+
+action turn() {
+  skip if running
+
+  if not play.evidence.fits(play.charted) {
+    detail = "Your chart isn't finished, or doesn't fit the thread. You can't change it once you've seen the front."
+    if not await dialog.confirm(
+      "Turn the frame already?",
+      detail: detail,
+      accept: "Turn it anyway",
+      decline: "Keep charting",
+    ) {
+      return
+    }
+  }
+
+  play.turn()
+  sewing.start()
+  Window.scroll_to("top")
+}
+
+pub view Preview() {
+  live size = play.evidence.size
+
+  <section class="slip preview" aria-label="Your chart">
+    <Miniature
+      picture={mirrored(play.charted, @size)}
+      size={@size}
+      aria-label="Your chart from the front"
+    />
+    <div>
+      <p>"Your chart from the front, where left and right change places."</p>
+      <button class.primary={play.evidence.fits(play.charted)} on.click={turn()}>
+        <Icon name={icons.rotate_3d}/>
+        "Turn the frame"
+      </button>
+    </div>
+  </section>
+}
+
+pub view Result() {
+  live honors = play.game.honors(play.sampler)
+
+  <section class="slip result" aria-label="Result" aria-live="polite">
+    if sewing.is_finished {
+      <h2>"{play.sampler.stitcher.full_name}’s {play.sampler.animal}"</h2>
+      <blockquote>{play.sampler.verse.0} <br/> {play.sampler.verse.1}</blockquote>
+      if not play.wrong.is_empty() {
+        <p class="slips">
+          "Your chart differs in {play.wrong.size.with_noun("square", "squares")}, ringed in red."
+        </p>
+      }
+      <ul>
+        for honor in Honor.all {
+          <li class.earned={@honors.has(honor)}>
+            <Icon name={icons.star}/>
+            if not @honors.has(honor) { <span class="sr-only">"Not earned: "</span> }
+            {honor.label}
+          </li>
+        }
+      </ul>
+    } else {
+      <h2>"{play.sampler.stitcher.full_name} takes up her needle"</h2>
+      <p>"Your chart is the faint color on the linen. Watch whether she sews over it."</p>
+    }
+  </section>
+}
+
+pub view Playback() {
+  <section class="slip playback" aria-label="The needle">
+    <div class="controls">
+      <button autofocus on.click={sewing.toggle()}>
+        if sewing.is_running { "Pause" } else if sewing.is_finished { "Sew again" } else { "Go on" }
+      </button>
+      <input
+        type="range"
+        aria-label="Stitches made"
+        min="0"
+        max={sewing.stitches.size}
+        value={sewing.done}
+        on.input={sewing.go_to(value)}
+      />
+      <button
+        class="icon ghost"
+        aria-label="Skip to the end"
+        disabled={sewing.is_finished}
+        on.click={sewing.finish()}
+      >
+        <Icon name={icons.skip_forward}/>
+      </button>
+    </div>
+    <BareBack/>
+    <div>
+      <h3>"The back, with no paper"</h3>
+      <p class="stitch">
+        if sewing.current is some(stitch) {
+          "The {stitch.floss.label} thread goes from {stitch.from.name()} to {stitch.to.name()}, on the {stitch.side.name}."
+        } else {
+          "{play.evidence.skeins.size} threads, {play.picture.size} crosses and {sewing.stitches.size} stitches, front and back by turns."
+        }
+      </p>
+    </div>
+  </section>
+}

@@ -27,8 +27,11 @@ body {
 .room { min-height: 100dvh; padding: 0 1.5rem 2rem }
 .room > * { max-width: 74rem; margin-inline: auto }
 
-.masthead { display: flex; align-items: center; justify-content: space-between; gap: 1rem; height: 3.75rem; color: var(--cream) }
-.masthead h1 { margin: 0; font-size: 1.55rem; font-weight: 400; font-style: italic; letter-spacing: 0.01em }
+.masthead { display: flex; align-items: center; gap: 0.25rem; height: 3.75rem; color: var(--cream) }
+.masthead button { color: inherit; font-weight: 400 }
+.masthead button:hover { background: #ffffff1f }
+.masthead button:focus-visible { outline-color: var(--cream) }
+.masthead h1 { flex: 1; margin: 0; font-size: 1.55rem; font-weight: 400; font-style: italic; letter-spacing: 0.01em }
 
 .room > main {
   display: grid;

@@ -1,3 +1,4 @@
+import icons { Icon }
 import widgets/dialog
 import ./advice_note { AdviceNote }
 import ./board { Board }
@@ -5,19 +6,58 @@ import ./ending { Playback, Preview, Result }
 import ./fabric { Weave }
 import ./front { Front }
 import ./play
+import ./sewing
 import ./stitcher_card { StitcherCard }
 import ./toolbox { Toolbox }
+import ./wall { Wall }
+import ./samplers { samplers }
+import ./game { Game }
 
 view Page() {
   <div class="room">
     <Weave/>
-    <header class="masthead" id="top"><h1>"The Back of the Sampler"</h1></header>
+    <Masthead/>
     <main>
-      <Frame/>
+      <Frame key={play.sampler.animal}/>
       <Desk/>
     </main>
+    <Wall/>
     <dialog.ConfirmDialog/>
   </div>
+}
+
+view Masthead() {
+  <header class="masthead" id="top">
+    <h1>"The Back of the Sampler"</h1>
+    <button
+      class="ghost"
+      aria-label="Start over"
+      disabled={play.game == Game()}
+      on.click={start_over()}
+    >
+      <Icon name={icons.rotate_ccw}/>
+      <span class="wide-only">"Start over"</span>
+    </button>
+    <button class="ghost" aria-label="Go to the wall" on.click={Window.focus("wall")}>
+      <Icon name={icons.layout_grid}/>
+      <span class="wide-only">"The wall, {wall.turned_count} of {samplers.size} turned"</span>
+    </button>
+  </header>
+}
+
+action start_over() {
+  skip if running
+
+  detail = "It gets new paper, and its chart and its stars are lost."
+  if await dialog.confirm(
+    "Start this sampler over?",
+    detail: detail,
+    accept: "Paper it over",
+    is_destructive: true,
+  ) {
+    play.start_over()
+    sewing.finish()
+  }
 }
 
 // The front isn't drawn until the frame is turned, so there's nothing to peek at.

@@ -7,6 +7,7 @@ import ./game { Honor }
 import ./patterns { mirrored }
 import ./play
 import ./sewing
+import ./wall
 
 action turn() {
   skip if running
@@ -68,6 +69,13 @@ pub view Result() {
           </li>
         }
       </ul>
+      if play.album.next() is some(next) {
+        <button class="primary" on.click={wall.take_down(next)}>
+          "Take down the next sampler"
+        </button>
+      } else {
+        <p>"That's the last. Every sampler on the wall now faces the room."</p>
+      }
     } else {
       <h2>"{play.sampler.stitcher.full_name} takes up her needle"</h2>
       <p>"Your chart is the faint color on the linen. Watch whether she sews over it."</p>

@@ -15,8 +15,8 @@ pub type Game {
   pub readonly is_turned: Bool = false,
 }
 
-Mark is Json
-Game is Json
+pub Mark is Json
+pub Game is Json
 
 pub fn Game.new() -> Game { Game {} }
 

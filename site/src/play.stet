@@ -1,19 +1,23 @@
 // The sampler that's being worked on, the game so far, and the tool in the player's hand.
+import storage
 import extra/undo
+import ./album { Album }
 import ./cloth { Floss, Square }
 import ./game { Chart, Game, Mark, crosses_in, wrong_squares }
-import ./samplers { samplers }
+import ./samplers { Sampler }
 import ./stroke { Stroke }
 
 pub type Tool = tear | pencil(Mark)
 
-pub var game = Game()
+live saved = storage.slot("samplers", Album {}, on.outside_change: put_tools_down())
 var history = undo.History<Chart>.new()
 var is_tearing = false
 var chosen_mark: Mark? = none
 var stroke: Stroke? = none
 
-pub live sampler = samplers[0]
+pub live album = @saved.value
+pub live sampler = @album.sampler()
+pub live game = @album.game(@sampler)
 pub live picture = @sampler.picture()
 live torn = @game.torn
 pub live evidence = @sampler.evidence(@torn)
@@ -31,6 +35,32 @@ pub live wrong = wrong_squares(@charted, @picture, @evidence.size)
 pub live can_undo = @history.can_undo()
 pub live can_redo = @history.can_redo()
 
+fn change_game(change: fn(edit Game)) {
+  animal = @sampler.animal
+  var changed = copy @game
+  change(edit changed)
+  @saved.change(album => album.games[animal] = copy changed)
+}
+
+// What was in hand, and what could be undone, belonged to a game that's no longer the one shown.
+fn put_tools_down() {
+  @history.clear()
+  @stroke = none
+  @is_tearing = false
+  @chosen_mark = none
+}
+
+pub fn open(chosen: Sampler) {
+  if chosen == @sampler { return }
+  put_tools_down()
+  @saved.change(album => album.current = copy chosen.animal)
+}
+
+pub fn start_over() {
+  put_tools_down()
+  change_game(game => game = Game())
+}
+
 pub fn choose_pencil(chosen: Mark) {
   @chosen_mark = chosen
   @is_tearing = false
@@ -44,7 +74,7 @@ pub fn toggle_tearing() {
 // A tear can't be undone, so the pencil comes back to hand after each one.
 pub fn tear(square: Square) {
   if not @game.can_tear(@sampler, square) { return }
-  @game.tear(@sampler, square)
+  change_game(game => game.tear(@sampler, square))
   @is_tearing = false
 }
 
@@ -61,7 +91,7 @@ pub fn finish_stroke() {
   finished = copy @chart
   @stroke = none
   @history.record(@game.chart)
-  @game.set_chart(finished)
+  change_game(game => game.set_chart(finished))
 }
 
 // Marks one square, or rubs it out if it has that mark already.
@@ -73,18 +103,18 @@ pub fn toggle(square: Square, drawn: Mark) {
 pub fn undo_stroke() {
   cancel_stroke()
   var earlier = copy @game.chart
-  if @history.undo(edit earlier) { @game.set_chart(earlier) }
+  if @history.undo(edit earlier) { change_game(game => game.set_chart(earlier)) }
 }
 
 pub fn redo_stroke() {
   cancel_stroke()
   var later = copy @game.chart
-  if @history.redo(edit later) { @game.set_chart(later) }
+  if @history.redo(edit later) { change_game(game => game.set_chart(later)) }
 }
 
-pub fn count_hint() { @game.count_hint() }
+pub fn count_hint() { change_game(game => game.count_hint()) }
 
 pub fn turn() {
   cancel_stroke()
-  @game.turn()
+  change_game(game => game.turn())
 }

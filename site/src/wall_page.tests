@@ -1,0 +1,74 @@
+import test_tabs { css, open_blank_tab, open_tab, wait }
+import ./app
+import ./steps { chart_the_duckling, mark_at, tallies, tear_at, turn_and_skip, windows }
+
+with test_tabs
+
+test "each sampler keeps its own tears and chart, through a reload too" {
+  tab = open_tab("/")
+  tear_at(tab, "B5")
+  tab.click("Pencil for orange")
+  tab.click("F2")
+  tab.click("Sampler 4")
+  expect tab.is_visible("Cora Pike, 1856") and windows(tab) == 1 and tab.is_disabled("Undo")
+  tab.click("H8")
+  tab.reload()
+  expect tallies(tab) == ["1/15", "0/9", "0/2", "0/1"]
+  tab.click("Sampler 1")
+  expect windows(tab) == 2 and tallies(tab) == ["0/16", "1/3"]
+}
+
+test "a turned sampler hangs face out, and the next one is offered" {
+  tab = open_tab("/")
+  expect tab.attribute("Sampler 1", "aria-description") == "facing the wall"
+  chart_the_duckling(tab)
+  turn_and_skip(tab)
+  tab.click("Take down the next sampler")
+  expect tab.is_visible("Ada Finch, 1839") and tab.is_visible("The wall, 1 of 12 turned")
+  expect tab.attribute("Sampler 1", "aria-description") == "the duckling, with 3 stars"
+  expect tab.count(css(".wall .miniature path")) == 19 and tab.count(css(".leg")) == 0
+}
+
+test "leaving while the needle sews stops it, and the sampler is finished on return" {
+  tab = open_tab("/")
+  chart_the_duckling(tab)
+  tab.click("Turn the frame")
+  wait(2s)
+  tab.click("Sampler 2")
+  tab.click("Sampler 1")
+  expect tab.is_visible("Sew again") and tab.count(css(".leg")) == 38
+}
+
+test "starting over asks first, and then mends the paper" {
+  tab = open_tab("/")
+  expect tab.is_disabled("Start over")
+  tear_at(tab, "B5")
+  chart_the_duckling(tab)
+  turn_and_skip(tab)
+  tab.click("Start over")
+  tab.press("escape")
+  expect tab.is_visible("Ada Finch’s duckling")
+  tab.click("Start over")
+  tab.click("Paper it over")
+  expect windows(tab) == 1 and tallies(tab) == ["0/16", "0/3"] and tab.is_disabled("Undo")
+}
+
+test "two tabs share one game, and neither can undo the other's work" {
+  (first, second) = (open_tab("/"), open_tab("/"))
+  first.click("A1")
+  second.click("B1")
+  tear_at(second, "B5")
+  expect mark_at(first, "B1") == "gold cross" and first.is_disabled("Undo")
+  expect first.is_visible("2 left")
+}
+
+test "a saved game that doesn't suit its sampler is set aside" {
+  tab = open_blank_tab()
+  tab.store(
+    :local,
+    "samplers",
+    `{"current":"cat","games":{"cat":{"torn":[{"column":9007199254740,"row":-4}]}}}`,
+  )
+  tab.visit("/")
+  expect tab.is_visible("Ada Finch, 1839") and windows(tab) == 1
+}

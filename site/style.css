@@ -24,8 +24,8 @@ body {
   color: var(--ink);
 }
 
-.room { min-height: 100dvh; padding: 0 1.5rem 2rem }
-.room > * { max-width: 74rem; margin-inline: auto }
+.room { --frame-width: clamp(28rem, 100dvh - 5.5rem, 56rem); min-height: 100dvh; padding: 0 1.5rem 2rem }
+.room > :is(header, main, section) { max-width: calc(var(--frame-width) + 27rem); margin-inline: auto }
 
 .masthead { display: flex; align-items: center; gap: 0.25rem; height: 3.75rem; color: var(--cream) }
 .masthead button { color: inherit; font-weight: 400 }
@@ -35,18 +35,19 @@ body {
 
 .room > main {
   display: grid;
-  grid-template-columns: minmax(0, max(30rem, 100dvh - 5.5rem)) 25rem;
-  justify-content: center;
+  grid-template: "stage premise" auto "stage desk" 1fr / minmax(0, 1fr) 25rem;
   align-items: start;
-  gap: 2rem;
+  gap: 0.75rem 2rem;
 }
 
-.desk { display: grid; gap: 0.75rem }
+.desk { grid-area: desk; display: grid; gap: 0.75rem }
+
+.premise { grid-area: premise; margin: 0; color: var(--cream); font-size: 1.15rem; font-style: italic; line-height: 1.3 }
 
 /* A slip of card on the desk. */
 .slip { margin: 0; padding: 0.75rem 1rem; border-radius: var(--radius); background: var(--cream); box-shadow: 0 2px 8px #0006 }
 
-.stage { perspective: 2400px }
+.stage { grid-area: stage; perspective: 2400px }
 .swivel { display: grid; transform-style: preserve-3d; transition: transform 1.1s ease-in-out }
 .swivel.turned { transform: rotateY(180deg) }
 
@@ -70,7 +71,15 @@ body {
 
 @media (max-width: 56rem) {
   .room { padding-inline: 0.5rem }
-  .room > main { grid-template-columns: minmax(0, 36rem); gap: 0.75rem }
+  .room > :is(header, main, section) { max-width: 36rem }
+  .room > main { grid-template: "premise" "stage" "desk" / minmax(0, 1fr); gap: 0.5rem }
+  .premise { font-size: 0.95rem; line-height: 1.2 }
+  .desk { gap: 0.5rem }
+  .slip { padding: 0.6rem }
+
+  /* The tools come first, so that they're on the screen together with the frame. */
+  .desk > .preview { order: 2 }
+  .desk > .stitcher { order: 1 }
   .masthead { height: 3rem }
   .masthead h1 { font-size: 1.2rem }
 }

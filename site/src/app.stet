@@ -2,6 +2,8 @@ import icons { Icon }
 import widgets/dialog
 import ./advice_note { AdviceNote }
 import ./board { Board }
+import ./commands
+import ./guide { Guide }
 import ./ending { Playback, Preview, Result }
 import ./fabric { Weave }
 import ./front { Front }
@@ -14,10 +16,13 @@ import ./samplers { samplers }
 import ./game { Game }
 
 view Page() {
-  <div class="room">
+  <div class="room" on.keydown={commands.hear(event)}>
     <Weave/>
     <Masthead/>
     <main>
+      <p class="premise">
+        "A little animal is stitched on the hidden side. Can you chart it from the thread on the back?"
+      </p>
       <Frame key={play.sampler.animal}/>
       <Desk/>
     </main>
@@ -27,8 +32,14 @@ view Page() {
 }
 
 view Masthead() {
+  var shows_guide = false
+
   <header class="masthead" id="top">
     <h1>"The Back of the Sampler"</h1>
+    <button class="ghost" aria-label="How to play" on.click={@shows_guide = true}>
+      <Icon name={icons.book_open}/>
+      <span class="wide-only">"How to play"</span>
+    </button>
     <button
       class="ghost"
       aria-label="Start over"
@@ -43,6 +54,7 @@ view Masthead() {
       <span class="wide-only">"The wall, {wall.turned_count} of {samplers.size} turned"</span>
     </button>
   </header>
+  if @shows_guide { <Guide on.close={@shows_guide = false}/> }
 }
 
 action start_over() {

@@ -52,6 +52,9 @@ pub view Board() {
 }
 
 view Squares(size: Int) {
+  // The Tab key stops at just this square, and the arrows move it.
+  var tab_stop = Square { column: 0, row: 0 }
+
   <div
     class="squares"
     class.tearing={play.tool == :tear}
@@ -67,13 +70,20 @@ view Squares(size: Int) {
   >
     for square in all_squares(size) key square.name() {
       <button
+        id="square-{square.name()}"
         class="plain"
+        tabindex={if square == @tab_stop { 0 } else { -1 }}
         aria-label={square.name()}
         aria-description={wording.square(square, play.chart, play.tags)}
         on.pointerdown={press(event, square)}
         // With this, the button goes on hearing a pointer that's dragged off the board.
         on.pointermove={}
         on.click={click(event, square)}
+        on.keydown={step(event, square, size)}
+        on.focus={
+          @tab_stop = square
+          @cursor = square
+        }
       ></button>
     }
   </div>
@@ -110,4 +120,17 @@ fn click(event: PointerEvent, square: Square) {
     :pencil(mark) if event.click_count == 0 => play.toggle(square, mark)
     else => return
   }
+}
+
+fn step(event: KeyEvent, from: Square, size: Int) {
+  to = match event.key {
+    "ArrowLeft" => Square { ..from, column: from.column - 1 }
+    "ArrowRight" => Square { ..from, column: from.column + 1 }
+    "ArrowUp" => Square { ..from, row: from.row - 1 }
+    "ArrowDown" => Square { ..from, row: from.row + 1 }
+    else => return
+  }
+
+  event.prevent_default()
+  if to.is_within(size) { Window.focus("square-{to.name()}") }
 }

@@ -12,7 +12,7 @@ pub view Marks(chart: Chart, tags: [Pin]) {
   }
 }
 
-view Chip(square: Square, mark: Mark, number: Int?) {
+pub view Chip(square: Square, mark: Mark, number: Int?) {
   <g transform="translate({middle_of(square).text()})" data-square={square.name()}>
     match mark {
       :cross(floss) => <g class="chip">

@@ -1,0 +1,39 @@
+import test_tabs { css, open_tab }
+import ./app
+import ./steps { chart_the_duckling, mark_at, tallies, turn_and_skip, windows }
+
+with test_tabs
+
+test "the whole board can be worked from the keyboard" {
+  tab = open_tab("/")
+  tab.focus("A1")
+  for key in ["left", "down", "right", "enter", "2", "right", "space", "0", "down", "enter"] {
+    tab.press(key)
+  }
+
+  expect ["B2", "C2", "C3"].map(name => mark_at(tab, name)) == ["gold cross", "orange cross", "dot"]
+  for key in ["t", "escape", "enter", "t", "enter"] { tab.press(key) }
+  expect windows(tab) == 2 and mark_at(tab, "C3") == "blank"
+  for key in ["ctrl+z", "ctrl+z", "ctrl+z", "ctrl+shift+z"] { tab.press(key) }
+  expect tallies(tab) == ["1/16", "1/3"] and mark_at(tab, "C3") == "blank"
+  tab.press("f")
+  expect tab.count(css(".mistaken")) == 1
+}
+
+test "once the frame is turned, no key changes the result" {
+  tab = open_tab("/")
+  chart_the_duckling(tab)
+  turn_and_skip(tab)
+  for key in ["ctrl+z", "f", "l"] { tab.press(key) }
+  expect tab.count(css(".earned")) == 3
+}
+
+test "the guide opens and closes, and keeps its keys from the game" {
+  tab = open_tab("/")
+  tab.click("How to play")
+  expect tab.is_visible("How to read the back of a sampler")
+  tab.press("f")
+  tab.click("Back to the frame")
+  expect not tab.is_visible("How to read the back of a sampler")
+  expect tab.count(css(".forced")) == 0
+}

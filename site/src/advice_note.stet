@@ -2,6 +2,7 @@
 import ./advice
 import ./cloth { Floss, Hole, Square }
 import ./coaching
+import ./evidence { Pin }
 import ./fabric { Miniature }
 import ./hints { Certainty, Hint }
 import ./play
@@ -65,6 +66,11 @@ pub view Pointer(hint: Hint) {
     :likely(guess) => <Box class="likely" square={guess.square} floss={guess.floss} sign="?"/>
     :none_forced | :none_likely => <g/>
   }
+}
+
+pub view Example(tag: Pin) {
+  <Ring hole={tag.pass.hole}/>
+  <Box class="example" square={tag.square} floss={tag.floss} sign=""/>
 }
 
 view Box(square: Square, floss: Floss, sign: Str, ...g) {

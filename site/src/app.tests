@@ -109,3 +109,11 @@ test "the card gives the stitcher's habits" {
     == "a is bottom left, b is top right, c is bottom right, d is top left"
   expect tab.texts(css(`.cross [transform="translate(0.0 100.0)"]`)) == ["a"]
 }
+
+test "a ridge fades once the crosses at both of its ends are charted" {
+  tab = open_tab("/")
+  tab.click("A4")
+  expect tab.count(css(".ridge.spent")) == 0
+  tab.click("E3")
+  expect tab.count(css(".ridge.spent")) == 1
+}

@@ -1,13 +1,13 @@
 // The back of the frame: brown paper, with the linen and its thread showing through the windows.
-import ./cloth { Floss, Square, column_name }
+import ./cloth { Floss, Picture, Square, column_name }
 import ./evidence { Evidence }
 import ./fabric { Linen, Strand }
 import ./shapes {
   arrows_path, full_width, grid_path, margin, middle_of, ragged_path, strand_path, unit, view_box,
 }
 
-// The ridges of the `favored` color are drawn more boldly than the rest.
-pub view Backing(evidence: Evidence, favored: Floss?) {
+// The ridges of the `favored` color are drawn more boldly than the rest, until they've been read.
+pub view Backing(evidence: Evidence, charted: Picture, favored: Floss?) {
   size = evidence.size
 
   <svg class="layer" viewBox={view_box(size)} aria-hidden="true">
@@ -30,7 +30,11 @@ pub view Backing(evidence: Evidence, favored: Floss?) {
     <path class="grid" d={grid_path(size)}/>
     <g mask="url(#torn-core)">
       for i, strand in evidence.strands if strand.from != strand.to key i {
-        <g class="ridge" class.faint={favored is some(floss) and floss != strand.floss}>
+        <g
+          class="ridge"
+          class.spent={evidence.is_read(strand, charted)}
+          class.faint={favored is some(floss) and floss != strand.floss}
+        >
           <path class="crease" d={strand_path(strand)}/>
           <path class="tint" d={strand_path(strand)} stroke={strand.floss.color}/>
         </g>

@@ -1,8 +1,9 @@
 // The back of the frame as something to work on, with a button over each square.
 import ./advice
-import ./advice_note { Pointer }
+import ./advice_note { Example, Pointer }
 import ./backing { Backing }
 import ./cloth { Square, all_squares }
+import ./coaching
 import ./markings { Marks, Tags }
 import ./clues { Clue, stretch_around }
 import ./wording
@@ -31,11 +32,16 @@ live lit: List<Square> = if @stretch is some(clue) and advice.hint is none {
 pub view Board() {
   live size = play.evidence.size
 
-  <Backing evidence={play.evidence} favored={play.floss}/>
+  <Backing evidence={play.evidence} charted={play.charted} favored={play.floss}/>
   <svg class="layer" viewBox={view_box(@size)} aria-hidden="true">
     <path class="stretch" d={squares_path(@lit)}/>
     <Marks chart={play.chart} tags={play.tags}/>
-    if advice.hint is some(hint) { <Pointer hint={hint}/> }
+    if advice.hint is some(hint) {
+      <Pointer hint={hint}/>
+    } else if play.tool != :tear
+        and coaching.worked_example(play.evidence, play.charted) is some(tag) {
+      <Example tag={tag}/>
+    }
     <Tags tags={play.tags} charted={play.charted} size={@size}/>
     if play.tool == :tear and @cursor is some(square) and play.game.can_tear(play.sampler, square) {
       <path

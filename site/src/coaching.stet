@@ -1,15 +1,20 @@
 // What to do next, in words that give away nothing that isn't in plain view.
 import ./cloth { Picture }
-import ./evidence { Evidence }
+import ./evidence { Evidence, Pin }
 import ./wording
 
+// While the chart is empty, one tag is read for the player, to show how this stitcher's are read.
+pub fn worked_example(evidence: Evidence, charted: Picture) -> Pin? {
+  if not charted.is_empty() { return none }
+  evidence.tags().first_where(tag => tag.floss == evidence.skeins[0].floss)
+}
+
 pub fn next_step(evidence: Evidence, charted: Picture, tears_left: Int) -> Text {
-  waiting = evidence.tags().filter(tag => charted.get(tag.square) != tag.floss)
-  if charted.is_empty()
-      and waiting.first_where(tag => tag.floss == evidence.skeins[0].floss) is some(tag) {
+  if worked_example(evidence, charted) is some(tag) {
     return "{wording.reading(tag, evidence.stitcher)} So chart {tag.square.name()} in {tag.floss.label} to begin."
   }
 
+  waiting = evidence.tags().filter(tag => charted.get(tag.square) != tag.floss)
   if not waiting.is_empty() {
     return "Every tag is on a corner of a cross, and the stitcher's card says which. {waiting.size} left to chart."
   }

@@ -90,6 +90,11 @@ pub fn Evidence.tags(self) -> List<Pin> {
   tags.sorted_by(tag => (Int(tag.floss), tag.pass.cross))
 }
 
+// Whether the crosses at both ends of a strand have been charted, so that it has no more to tell.
+pub fn Evidence.is_read(self, strand: Stitch, charted: Picture) -> Bool {
+  [strand.from, strand.to].all(pass => charted.get(@pin(strand.floss, pass).square) == strand.floss)
+}
+
 pub fn Evidence.is_bared(self, hole: Hole) -> Bool { @windows.any(window => bares(window, hole)) }
 
 // The number of each pinned cross in its thread.

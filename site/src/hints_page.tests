@@ -22,8 +22,9 @@ test "the note starts the player off, and follows their progress" {
     css(".note"),
     "The gold tag 1a is on hole a of cross 1, which is that cross's bottom left corner. So chart D1 in gold",
   )
+  expect tab.count(css(`.example[data-hinted="D1"]`)) == 1
   tab.click("D1")
-  expect tab.has_text(css(".note"), " 9 left to chart.")
+  expect tab.has_text(css(".note"), " 9 left to chart.") and tab.count(css(".example")) == 0
   tab.click("D1")
   chart_the_tags(tab)
   expect tab.has_text(css(".note"), "or tear another window.")

@@ -45,7 +45,7 @@ body {
 .premise { grid-area: premise; margin: 0; color: var(--cream); font-size: 1.15rem; font-style: italic; line-height: 1.3 }
 
 /* A slip of card on the desk. */
-.slip { margin: 0; padding: 0.75rem 1rem; border-radius: var(--radius); background: var(--cream); box-shadow: 0 2px 8px #0006 }
+.slip { position: relative; margin: 0; padding: 0.75rem 1rem; border-radius: var(--radius); background: var(--cream); box-shadow: 0 2px 8px #0006 }
 
 .stage { grid-area: stage; perspective: 2400px }
 .swivel { display: grid; transform-style: preserve-3d; transition: transform 1.1s ease-in-out }

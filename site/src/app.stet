@@ -21,7 +21,11 @@ view Page() {
     <Masthead/>
     <main>
       <p class="premise">
-        "A little animal is stitched on the hidden side. Can you chart it from the thread on the back?"
+        if play.game.is_turned {
+          "Here is the hidden side, sewn just as it was in {play.sampler.year}, with one unbroken thread for each color."
+        } else {
+          "A little animal is stitched on the hidden side. Can you chart it from the thread on the back?"
+        }
       </p>
       <Frame key={play.sampler.animal}/>
       <Desk/>

@@ -105,7 +105,7 @@ test "pointing between two numbered crosses counts the ones that lie there" {
 test "the card gives the stitcher's habits" {
   tab = open_tab("/")
   expect tab.texts(css(".stitcher h2")) == ["Ada Finch, 1838"]
-  expect tab.name_of(css(".cross"))
+  expect tab.name_of(css(".stitcher .cross"))
     == "a is bottom left, b is top right, c is bottom right, d is top left"
   expect tab.texts(css(`.cross [transform="translate(0.0 100.0)"]`)) == ["a"]
 }
@@ -116,4 +116,15 @@ test "a ridge fades once the crosses at both of its ends are charted" {
   expect tab.count(css(".ridge.spent")) == 0
   tab.click("E3")
   expect tab.count(css(".ridge.spent")) == 1
+}
+
+test "the busiest sampler fits a small phone, with its tools on the same screen as the frame" {
+  tab = open_tab("/")
+  tab.resize(360, 660)
+  tab.click("Sampler 4")
+  expect not tab.overflows_horizontally(css("html"))
+  expect not tab.overflows_horizontally(css(".pencils"))
+    and not tab.overflows_horizontally(css(".others"))
+  tools = tab.bounding_box(css(".toolbox"))
+  expect tab.bounding_box(css(".stage")).y >= 0.0 and tools.y + tools.height <= 660.0
 }

@@ -6,7 +6,7 @@
 .yarn .twist { stroke: #0000001f; stroke-width: calc(var(--ply, 13px) - 2px); stroke-linecap: butt; stroke-dasharray: 2.5 9 }
 .sheen { stroke: #ffffff42; stroke-width: calc(var(--ply, 13px) / 4); translate: -1px -2px }
 
-.miniature { display: block; background: #f3ead3; stroke-width: 42; stroke-linecap: round }
+.miniature { display: block; stroke-width: 42; stroke-linecap: round }
 
 .plump { stroke: #2b1c0a40; stroke-width: 5; paint-order: stroke }
 .furrows { fill: none; stroke: #1a0d0038; stroke-width: 2 }

@@ -1,6 +1,6 @@
 // Linen and thread, as they're drawn on both sides of the sampler.
 import ./cloth { Floss, Picture }
-import ./shapes { full_width, margin, middle_of, point_of, strand_path, unit }
+import ./shapes { full_width, margin, middle_of, point_of, strand_path, unit, view_box }
 import ./thread { Stitch }
 
 // The patterns that the drawings share. Draw this once on the page.
@@ -63,7 +63,8 @@ pub view Leg(stitch: Stitch, part: F64 = 1.0, ...g) {
 
 // A whole picture, small.
 pub view Miniature(picture: Picture, size: Int, ...svg) {
-  <svg class="miniature" viewBox="-60 -60 {size * unit + 120} {size * unit + 120}" role="img" ...>
+  <svg class="miniature" viewBox={view_box(size)} role="img" ...>
+    <Linen size={size}/>
     for square, floss in picture key square.name() {
       <path d="M{middle_of(square).text()}m-31 -31l62 62m0 -62l-62 62" stroke={floss.color}/>
     }

@@ -15,5 +15,5 @@ text { text-anchor: middle; dominant-baseline: central; font-family: system-ui, 
 .tags { filter: drop-shadow(0 1px 2px #2d1a05b3) }
 
 @media (max-width: 32rem) {
-  .tags { scale: 1.4 }
+  .tags { scale: 1.25 }
 }

@@ -3,26 +3,29 @@ import icons { Icon }
 import ./evidence { Skein }
 import ./game { Mark }
 import ./play
+import ./stitcher_card { CrossDiagram }
 
 pub view Toolbox() {
   <section class="slip toolbox" aria-label="Tools">
+    <div class="reminder"><CrossDiagram stitcher={play.evidence.stitcher}/></div>
     <div class="pencils">
       for skein in play.evidence.skeins key skein.floss { <ColoredPencil skein={skein}/> }
-      <Pencil mark={:dot} aria-label="Dot for a bare square">
-        <span class="swatch bare">"•"</span>
-        <span>"Bare"</span>
-      </Pencil>
     </div>
     <div class="others">
+      <Pencil mark={:dot} aria-label="Dot for a bare square">
+        <span class="swatch bare">"•"</span>
+        <span class="name">"Bare"</span>
+      </Pencil>
       <button
         class="tear"
         aria-label="Tear a window"
+        aria-description="{play.tears_left} left"
         aria-pressed={play.tool == :tear}
         disabled={play.tears_left == 0}
         on.click={play.toggle_tearing()}
       >
         <Icon name={icons.scan_eye}/>
-        "Tear a window"
+        <span>"Tear" <span class="name">" a window"</span></span>
         <small>"{play.tears_left} left"</small>
       </button>
       <button
@@ -48,12 +51,16 @@ pub view Toolbox() {
 view ColoredPencil(skein: Skein) {
   live count = play.charted.count((_, floss) => floss == skein.floss)
 
-  <Pencil mark={:cross(skein.floss)} aria-label="Pencil for {skein.floss.label}">
+  <Pencil
+    mark={:cross(skein.floss)}
+    aria-label="Pencil for {skein.floss.label}"
+    aria-description="{@count} of {skein.crosses} charted"
+  >
     <span class="swatch" style.background-color={skein.floss.color} style.color={skein.floss.ink}>
       <Icon name={if @count == skein.crosses { icons.check } else { icons.x }}/>
     </span>
     <span class="tally" class.over={@count > skein.crosses}>
-      <span>"{skein.floss.label} "</span>
+      <span class="name">"{skein.floss.label} "</span>
       <b>"{@count}/{skein.crosses}"</b>
     </span>
   </Pencil>

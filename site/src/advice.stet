@@ -10,10 +10,12 @@ data Answer { question: Question, evidence: Evidence, charted: Picture, hint: Hi
 
 var answer: Answer? = none
 
-// An answer stands only as long as the windows and the crosses that it was worked out from.
+// An answer stands only as long as the windows and the crosses that it was worked out from,
+// and only in a game that has counted it.
 live standing: Answer? = if @answer is some(last)
     and last.evidence == play.evidence
-    and last.charted == play.charted {
+    and last.charted == play.charted
+    and play.game.hints > 0 {
   last
 } else {
   none
@@ -29,6 +31,7 @@ pub live stretch: List<Square> = match @hint {
 }
 
 pub fn ask(question: Question) {
+  play.put_tear_down()
   if @standing?.question == question { return }
   (evidence, charted) = (play.evidence, play.charted)
   found = match question {

@@ -128,3 +128,8 @@ test "the busiest sampler fits a small phone, with its tools on the same screen 
   tools = tab.bounding_box(css(".toolbox"))
   expect tab.bounding_box(css(".stage")).y >= 0.0 and tools.y + tools.height <= 660.0
 }
+
+test "no run of random steps breaks the page" {
+  set_time_limit(120s)
+  open_tab("/").run_random_steps(120)
+}

@@ -30,7 +30,7 @@ var listener = shortcuts.Listener()
 
 pub fn hear(event: KeyEvent) {
   if play.game.is_turned { return }
-  if event.key == "Escape" and play.tool == :tear { play.toggle_tearing() }
+  if event.key == "Escape" { play.put_tear_down() }
   chosen = @listener.press(event, @commands) else return
   match chosen {
     :pick(mark) => play.choose_pencil(mark)

@@ -78,3 +78,20 @@ test "when nothing more is forced, a likely cross is shown as a guess, with its 
   tear_at(tab, "B5")
   expect headline(tab).is_empty() and tab.count(css(".likely")) == 0
 }
+
+test "a hint that's asked for with a tear in hand is shown, and tears nothing" {
+  tab = open_tab("/")
+  tab.click("Tear a window")
+  tab.click("What's forced?")
+  expect headline(tab) == ["Forced: F2 is orange."]
+  tab.click("F2")
+  expect tab.is_visible("3 left")
+}
+
+test "a hint doesn't outlast starting over" {
+  tab = open_tab("/")
+  tab.click("What's forced?")
+  tab.click("Start over")
+  tab.click("Paper it over")
+  expect headline(tab).is_empty()
+}

@@ -66,6 +66,8 @@ pub fn choose_pencil(chosen: Mark) {
   @is_tearing = false
 }
 
+pub fn put_tear_down() { @is_tearing = false }
+
 pub fn toggle_tearing() {
   cancel_stroke()
   @is_tearing = not @is_tearing

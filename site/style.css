@@ -13,6 +13,7 @@
   --ink: #33281c;
   --faded-ink: #6b5a43;
   --secondary: #ede2c6;
+  --input: #7d6a4d;
   --gilt: #e8c877;
 }
 

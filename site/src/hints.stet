@@ -20,6 +20,17 @@ pub type Hint = forced(Certainty) | mistaken(Certainty) | likely(Guess) | none_f
 
 // Points out a charted cross that can't be there, or else one that must be and isn't charted.
 pub fn forced_hint(evidence: Evidence, charted: Picture) -> Hint {
+  // A hint that gives a clue as its reason is right about every picture that the clues are true of.
+  claim every picture: Picture {
+    if clues_of(evidence).all(clue => clue.holds(picture)) {
+      match result {
+        :forced(cross) if cross.clue is not none => picture.get(cross.square) == cross.floss
+        :mistaken(cross) if cross.clue is not none => picture.get(cross.square) != cross.floss
+        else => true
+      }
+    }
+  }
+
   deduction = deduce(clues_of(evidence))
   plain_hint(deduction, charted) else searched_hint(Search(evidence, deduction), charted)
 }

@@ -66,6 +66,15 @@ pub fn sew(picture: Picture, floss: Floss, stitcher: Stitcher) -> List<Stitch> {
   claim every i in 1..result.size { result[i].side != result[i - 1].side }
   claim every stitch in result { stitch.floss == floss }
 
+  // Each hole's number names the cross that it's a corner of, and its letter names the corner.
+  claim every stitch in result {
+    every pass in [stitch.from, stitch.to] {
+      crosses_of(picture, floss, stitcher.route)[pass.cross - 1]
+          .hole(corner_of(stitcher, pass.step))
+        == pass.hole
+    }
+  }
+
   // A needle that came straight back through the same hole would undo its own stitch.
   claim every stitch in result { stitch.from.hole != stitch.to.hole }
 

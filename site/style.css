@@ -12,8 +12,6 @@
   --cream: #faf4e4;
   --ink: #33281c;
   --faded-ink: #6b5a43;
-  --secondary: #ede2c6;
-  --input: #7d6a4d;
   --gilt: #e8c877;
 }
 
@@ -46,7 +44,7 @@ body {
 .premise { grid-area: premise; margin: 0; color: var(--cream); font-size: 1.15rem; font-style: italic; line-height: 1.3 }
 
 /* A slip of card on the desk. */
-.slip { position: relative; margin: 0; padding: 0.75rem 1rem; border-radius: var(--radius); background: var(--cream); box-shadow: 0 2px 8px #0006 }
+.slip { --secondary: #ede2c6; position: relative; margin: 0; padding: 0.75rem 1rem; border-radius: var(--radius); background: var(--cream); box-shadow: 0 2px 8px #0006 }
 
 .stage { grid-area: stage; perspective: 2400px }
 .swivel { display: grid; transform-style: preserve-3d; transition: transform 1.1s ease-in-out }

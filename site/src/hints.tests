@@ -73,3 +73,9 @@ test "on the real samplers, forced hints are always right, and likely ones mostl
 
   expect asked >= 50 and right * 3 >= asked * 2
 }
+
+test "a count's hint says which of its squares are taken" {
+  evidence = observe(read_pattern("rbrr. ..... ..... ..... .rb.."), 5, :ada, [at("C3")])
+  hint = forced_hint(evidence, read_pattern(".b.r. ..... ..... ..... .rb.."))
+  expect hint is :forced(cross) and cross.square == at("A1") and cross.excluded == [at("B1")]
+}

@@ -1,0 +1,29 @@
+import ./cloth { all_squares }
+import ./helpers { Trial, at }
+import ./hints { forced_hint }
+
+test "a guess gives its odds" {
+  guess = Guess { square: at("B3"), floss: :woad, votes: 27, out_of: 40, rival: Picture() }
+  expect headline(:likely(guess)) == "Only likely: B3 may be blue."
+  expect reason(:likely(guess), :ada).starts_with("It's in 27 of 40 trial charts")
+}
+
+test "from a chart that's all one color, the hints can put each step into words" (trial: Trial) {
+  set_time_limit(120s)
+  evidence = trial.evidence()
+  [skein, ..] = evidence.skeins else return
+  var charted = Map.of(all_squares(6), square => (square, skein.floss))
+  loop {
+    hint = forced_hint(evidence, charted)
+    expect reason(hint, trial.stitcher).ends_with(".")
+    match hint {
+      :forced(cross) => charted[cross.square] = cross.floss
+      :mistaken(cross) => _ = charted.swap_remove(cross.square)
+      else => break
+    }
+
+    // No hint takes the chart further from the truth.
+    if hint is :forced(cross) { expect trial.picture().get(cross.square) == cross.floss }
+    if hint is :mistaken(cross) { expect trial.picture().get(cross.square) != cross.floss }
+  }
+}

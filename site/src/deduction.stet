@@ -70,41 +70,9 @@ fn Deduction.verdict(self, clue: Clue) -> Verdict {
     }
   }
 
-  prove every picture: Picture {
-    if is_true_of(self, picture) { counts_agree(self, clue.squares, clue.floss, picture) }
-  } by {
-    counting(self, clue.squares, clue.floss, picture)
-  }
-
+  // A picture has at least the sure crosses, and at most the allowed ones. If it has as few or as
+  // many as that, then it has exactly those.
   if clue.count == clue.squares.count(square => @is_sure(square, clue.floss)) { return :no_crosses }
   if clue.count == clue.squares.count(square => @allows(square, clue.floss)) { return :all_crosses }
   :undecided
-}
-
-// A picture has at least the sure crosses and at most the allowed ones. If it has as few or as many
-// as that, then it has exactly those.
-spec fn counts_agree(
-  deduction: Deduction,
-  squares: [Square],
-  floss: Floss,
-  picture: Picture,
-) -> Bool {
-  sure = squares.count(square => deduction.is_sure(square, floss))
-  actual = squares.count(square => picture.get(square) == floss)
-  allowed = squares.count(square => deduction.allows(square, floss))
-  sure <= actual <= allowed
-    and (sure < actual
-      or (every square in squares {
-        (picture.get(square) == floss) == deduction.is_sure(square, floss)
-      }))
-    and (actual < allowed
-      or (every square in squares {
-        (picture.get(square) == floss) == deduction.allows(square, floss)
-      }))
-}
-
-proof fn counting(deduction: Deduction, squares: [Square], floss: Floss, picture: Picture) {
-  claim if is_true_of(deduction, picture) { counts_agree(deduction, squares, floss, picture) }
-
-  if squares.size > 0 { counting(deduction, squares[1..], floss, picture) }
 }

@@ -98,6 +98,12 @@ pub fn sew(picture: Picture, floss: Floss, stitcher: Stitcher) -> List<Stitch> {
 
   crosses = crosses_of(picture, floss, stitcher.route)
   if crosses.is_empty() { return [] }
+
+  // No square is listed twice, so each diagonal is due at just one place in the thread.
+  prove every i in 0..crosses.size {
+    every j in 0..crosses.size { i == j or crosses[i] != crosses[j] }
+  }
+
   stitches =
     List.filled_by(4 * crosses.size - 1, index => stitch_at(crosses, floss, stitcher, index))
   prove every i in 0..stitches.size {

@@ -53,7 +53,7 @@ view Masthead() {
       <Icon name={icons.rotate_ccw}/>
       <span class="wide-only">"Start over"</span>
     </button>
-    <button class="ghost" aria-label="Go to the wall" on.click={Window.focus("wall")}>
+    <button class="ghost" aria-label="Go to the wall" on.click={wall.visit()}>
       <Icon name={icons.layout_grid}/>
       <span class="wide-only">"The wall, {wall.turned_count} of {samplers.size} turned"</span>
     </button>
@@ -64,16 +64,18 @@ view Masthead() {
 action start_over() {
   skip if running
 
-  detail = "It gets new paper, and its chart and its stars are lost."
-  if await dialog.confirm(
+  asked_about = copy play.sampler
+  is_sure = await dialog.confirm(
     "Start this sampler over?",
-    detail: detail,
+    detail: "It gets new paper, and its chart and its stars are lost.",
     accept: "Paper it over",
     is_destructive: true,
-  ) {
-    play.start_over()
-    sewing.finish()
-  }
+  )
+
+  // Another tab may have taken down a different sampler meanwhile.
+  if not is_sure or play.sampler != asked_about { return }
+  play.start_over()
+  sewing.finish()
 }
 
 // The front isn't drawn until the frame is turned, so there's nothing to peek at.

@@ -12,6 +12,7 @@ import ./wall
 action turn() {
   skip if running
 
+  asked_about = copy play.sampler
   if not play.evidence.fits(play.charted) {
     detail = "Your chart isn't finished, or doesn't fit the thread. You can't change it once you've seen the front."
     if not await dialog.confirm(
@@ -24,6 +25,8 @@ action turn() {
     }
   }
 
+  // Another tab may have taken down a different sampler meanwhile.
+  if play.sampler != asked_about { return }
   play.turn()
   sewing.start()
   Window.scroll_to("top")

@@ -17,6 +17,11 @@ pub fn take_down(sampler: Sampler) {
   Window.scroll_to("top")
 }
 
+pub fn visit() {
+  Window.focus("wall")
+  Window.scroll_to("wall")
+}
+
 pub view Wall() {
   <section class="wall" id="wall" aria-label="The wall" tabindex="-1">
     for stitcher in Stitcher.all {

@@ -72,3 +72,26 @@ test "a saved game that doesn't suit its sampler is set aside" {
   tab.visit("/")
   expect tab.is_visible("Ada Finch, 1839") and windows(tab) == 1
 }
+
+test "an answer isn't applied to a sampler that another tab took down meanwhile" {
+  (first, second) = (open_tab("/"), open_tab("/"))
+  for (question, answer) in [
+    ("Start over", "Paper it over"), ("Turn the frame", "Turn it anyway"),
+  ] {
+    first.click("Sampler 1")
+    if mark_at(first, "A1") == "blank" { first.click("A1") }
+    first.click(question)
+    second.click("Sampler 2")
+    if mark_at(second, "A1") == "blank" { second.click("A1") }
+    first.click(answer)
+    expect tallies(first) == ["1/31", "0/2"]
+  }
+}
+
+test "the masthead's button brings the wall into view" {
+  tab = open_tab("/")
+  tab.resize(390, 700)
+  tab.click("Go to the wall")
+  wait(1s)
+  expect 0.0 <= tab.bounding_box("Sampler 1").y < 600.0
+}

@@ -6,14 +6,32 @@
 
 .questions { display: flex; align-items: center; gap: 0.4rem }
 .questions span { margin-inline-end: 0.2rem; color: var(--faded-ink); font-style: italic }
-.questions button { flex: 1; padding-inline: 0.4rem; border: 1.5px solid var(--wall); background: none }
+
+.questions button {
+  flex: 1;
+  padding-inline: 0.4rem;
+  border: 1.5px solid var(--wall);
+  background: none;
+}
+
 .questions button:hover { background: var(--secondary) }
 .questions .unsure { border-style: dashed }
 
 .box { fill-opacity: 0.4; stroke: var(--wall); stroke-width: 7; animation: beckon 0.5s ease-out }
 .likely .box { fill-opacity: 0.2; stroke-dasharray: 14 10 }
 .mistaken .box { fill: none; stroke: #c0140c }
-text { fill: var(--wall); stroke: var(--cream); stroke-width: 7; paint-order: stroke; font-size: 54px; font-weight: 700; text-anchor: middle; dominant-baseline: central }
+
+text {
+  fill: var(--wall);
+  stroke: var(--cream);
+  stroke-width: 7;
+  paint-order: stroke;
+  font-size: 54px;
+  font-weight: 700;
+  text-anchor: middle;
+  dominant-baseline: central;
+}
+
 .ring { fill: #fffaf099; stroke: var(--wall); stroke-width: 5 }
 .excluded { stroke: var(--wall); stroke-width: 4; stroke-linecap: round; opacity: 0.6 }
 

@@ -3,17 +3,17 @@ import widgets/dialog
 import ./advice_note { AdviceNote }
 import ./board { Board }
 import ./commands
-import ./guide { Guide }
 import ./ending { Playback, Preview, Result }
 import ./fabric { Weave }
 import ./front { Front }
+import ./game { Game }
+import ./guide { Guide }
 import ./play
+import ./samplers { samplers }
 import ./sewing
 import ./stitcher_card { StitcherCard }
 import ./toolbox { Toolbox }
 import ./wall { Wall }
-import ./samplers { samplers }
-import ./game { Game }
 
 view Page() {
   <div class="room" on.keydown={commands.hear(event)}>

@@ -1,6 +1,15 @@
 .lifted { filter: drop-shadow(2px 5px 5px #2d1a0599) }
 .grid { fill: none; stroke: #4a35183d; stroke-width: 1.5 }
-.arrows { fill: none; stroke: #5a4120; stroke-width: 2.5; stroke-linecap: round; stroke-linejoin: round; opacity: 0.7 }
+
+.arrows {
+  fill: none;
+  stroke: #5a4120;
+  stroke-width: 2.5;
+  stroke-linecap: round;
+  stroke-linejoin: round;
+  opacity: 0.7;
+}
+
 .rulers { fill: #5a4120; text-anchor: middle; dominant-baseline: central; font-style: italic }
 
 .ridge { fill: none; stroke-linecap: round; opacity: 0.85; transition: opacity 0.2s }

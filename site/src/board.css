@@ -5,7 +5,13 @@
   touch-action: pinch-zoom;
 }
 
-.squares button { all: unset; border-radius: 4px; cursor: pointer; -webkit-tap-highlight-color: transparent }
+.squares button {
+  all: unset;
+  border-radius: 4px;
+  cursor: pointer;
+  -webkit-tap-highlight-color: transparent;
+}
+
 .squares button:focus-visible { outline: 3px solid var(--wall); outline-offset: -2px }
 .tearing button { cursor: crosshair }
 

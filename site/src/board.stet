@@ -3,12 +3,12 @@ import ./advice
 import ./advice_note { Example, Pointer }
 import ./backing { Backing }
 import ./cloth { Square, all_squares }
+import ./clues { Clue, stretch_around }
 import ./coaching
 import ./markings { Marks, Tags }
-import ./clues { Clue, stretch_around }
-import ./wording
 import ./play
 import ./shapes { full_width, margin, middle_of, ragged_path, squares_path, view_box }
+import ./wording
 
 // The square that the pointer or the keyboard was last on.
 var cursor: Square? = none

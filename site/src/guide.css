@@ -1,6 +1,22 @@
-.guide { width: min(44rem, 100vw - 1rem); max-width: none; background: var(--cream); color: var(--ink) }
+.guide {
+  width: min(44rem, 100vw - 1rem);
+  max-width: none;
+  background: var(--cream);
+  color: var(--ink);
+}
+
 h2 { margin: 0; outline: none; font-size: 1.4rem; font-style: italic; font-weight: 400 }
-section { display: grid; grid-template-columns: 6.5rem 1fr; align-items: center; gap: 1rem; margin: 0.75rem 0; padding: 0; border: 0 }
+
+section {
+  display: grid;
+  grid-template-columns: 6.5rem 1fr;
+  align-items: center;
+  gap: 1rem;
+  margin: 0.75rem 0;
+  padding: 0;
+  border: 0;
+}
+
 p { margin: 0; line-height: 1.4 }
 details p { margin-bottom: 0.5rem }
 

@@ -1,10 +1,10 @@
 // How to play, in a dialog.
 import widgets/dialog
 import widgets/shortcuts
+import ./cloth { Square }
 import ./commands
 import ./fabric { Yarn }
 import ./game { Mark }
-import ./cloth { Square }
 import ./markings { Chip }
 import ./stitcher_card { CrossDiagram }
 

@@ -7,7 +7,13 @@
   from { scale: 0.6 }
 }
 
-text { text-anchor: middle; dominant-baseline: central; font-family: system-ui, sans-serif; font-weight: 700 }
+text {
+  text-anchor: middle;
+  dominant-baseline: central;
+  font-family: system-ui, sans-serif;
+  font-weight: 700;
+}
+
 .chip text { font-size: 34px }
 
 .tag { font-size: 21px }

@@ -7,7 +7,13 @@ figure { grid-area: 1 / 2 / 3; margin: 0; text-align: center }
 figure + figure { grid-column: 3 }
 figcaption { color: var(--faded-ink); font-size: 0.85rem; font-style: italic }
 svg { display: block; width: 100% }
-text { text-anchor: middle; dominant-baseline: central; font-family: system-ui, sans-serif; font-weight: 700 }
+
+text {
+  text-anchor: middle;
+  dominant-baseline: central;
+  font-family: system-ui, sans-serif;
+  font-weight: 700;
+}
 
 .cross rect { fill: #ecdfc0 }
 .cross circle { fill: var(--wall) }

@@ -2,9 +2,25 @@
 .pencils, .others { display: flex; gap: 0.4rem }
 
 .pencil { flex: auto; min-width: 0; height: 3rem; padding: 0 0.3rem; gap: 0.4rem; font-weight: 400 }
-.swatch { display: grid; place-items: center; flex: none; width: 1.6rem; height: 1.6rem; border-radius: 4px }
+
+.swatch {
+  display: grid;
+  place-items: center;
+  flex: none;
+  width: 1.6rem;
+  height: 1.6rem;
+  border-radius: 4px;
+}
+
 .swatch.bare { background: #d3b383; color: #4a3518 }
-.tally { display: grid; line-height: 1.1; text-align: start; font-variant-numeric: lining-nums tabular-nums }
+
+.tally {
+  display: grid;
+  line-height: 1.1;
+  text-align: start;
+  font-variant-numeric: lining-nums tabular-nums;
+}
+
 .tally span { text-transform: capitalize }
 .over b { color: #b3120c; text-decoration: underline wavy }
 
@@ -14,7 +30,12 @@
 .tear small { color: inherit; font-size: 0.9em; font-weight: 400 }
 .tear small::before { content: "· " }
 
-button[aria-pressed="true"] { border-color: var(--wall); background: var(--wall); color: var(--cream) }
+button[aria-pressed="true"] {
+  border-color: var(--wall);
+  background: var(--wall);
+  color: var(--cream);
+}
+
 button[aria-pressed="true"] .swatch { box-shadow: 0 0 0 1.5px var(--cream) }
 button[aria-pressed="true"] .over b { color: #ffb4a8 }
 

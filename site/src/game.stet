@@ -37,7 +37,8 @@ pub fn Game.tear(edit self, sampler: Sampler, square: Square) {
     identical(self, old self)
   }
 
-  // There's no going over the allowance, and no tear is spent on a window that's already there.
+  // No tear is made in a turned frame, over the allowance, or on a window that's already there.
+  claim if old @is_turned { identical(self, old self) }
   claim @torn.size <= max(old @torn.size, sampler.tears)
   claim if square == sampler.old_tear or (old @torn).has(square) { @torn == old @torn }
 

@@ -93,7 +93,7 @@ pub fn sew(picture: Picture, floss: Floss, stitcher: Stitcher) -> List<Stitch> {
   }
 
   claim every stitch in result {
-    stitch.side == :back or (any diagonal: Diagonal { covers(stitch, diagonal) })
+    stitch.side == :back or is_diagonal(stitch.from.hole, stitch.to.hole)
   }
 
   crosses = crosses_of(picture, floss, stitcher.route)
@@ -129,6 +129,10 @@ pub fn sew(picture: Picture, floss: Floss, stitcher: Stitcher) -> List<Stitch> {
 // The rest of this file is only for the claims above.
 
 data Diagonal { square: Square, is_falling: Bool }
+
+spec fn is_diagonal(from: Hole, to: Hole) -> Bool {
+  (from.x - to.x).abs() == 1 and (from.y - to.y).abs() == 1
+}
 
 // Whether a stitch lies on the front, along that diagonal.
 spec fn covers(stitch: Stitch, diagonal: Diagonal) -> Bool {

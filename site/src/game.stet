@@ -14,6 +14,12 @@ pub type Game {
   pub readonly hints: Int = 0,
   pub readonly is_turned: Bool = false,
 }
+  // Once the front has been seen, nothing changes the game or its stars.
+  claim every method {
+    if old @is_turned { identical(self, old self) }
+  }
+  // Until then, paper is never mended and a hint is never forgotten.
+  claim every method { (old @torn).is_prefix_of(@torn) and @hints >= old @hints }
 
 pub Mark is Json
 pub Game is Json
@@ -52,7 +58,11 @@ pub fn Game.set_chart(edit self, take chart: Chart) {
   if not @is_turned { @chart = chart }
 }
 
-pub fn Game.count_hint(edit self) { @hints += 1 }
+pub fn Game.count_hint(edit self) {
+  claim if not old @is_turned { @hints > old @hints }
+
+  if not @is_turned { @hints += 1 }
+}
 
 pub fn Game.turn(edit self) { @is_turned = true }
 

@@ -25,6 +25,13 @@ test "a turned frame takes no more tears or marks" {
   expect game.torn.is_empty() and game.chart.is_empty()
 }
 
+test "a hint that's counted after the frame is turned takes no honor away" {
+  var game = solved()
+  game.turn()
+  game.count_hint()
+  expect game.honors(duckling) == [:true_chart, :unaided, :sparing]
+}
+
 test "a true chart earns its honors when the frame is turned, whatever dots it has" {
   var game = solved()
   game.set_chart(marked(game.chart, [at("A1")], :dot))

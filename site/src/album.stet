@@ -13,6 +13,8 @@ pub fn Album.sampler(self) -> Sampler {
 }
 
 pub fn Album.game(self, sampler: Sampler) -> Game {
+  claim result.suits(sampler) or result == Game()
+
   if @games.get(sampler.animal) is some(game) and game.suits(sampler) { game } else { Game() }
 }
 

@@ -48,6 +48,9 @@ pub fn Game.tear(edit self, sampler: Sampler, square: Square) {
   claim @torn.size <= max(old @torn.size, sampler.tears)
   claim if square == sampler.old_tear or (old @torn).has(square) { @torn == old @torn }
 
+  // A game that didn't suit its sampler would be set aside, and the player's work lost.
+  claim if (old self).suits(sampler) { @suits(sampler) }
+
   if @can_tear(sampler, square) { @torn.push(square) }
 }
 
@@ -68,10 +71,34 @@ pub fn Game.turn(edit self) { @is_turned = true }
 
 // Whether this could be a game of that sampler. One that was saved might have been edited by hand.
 pub fn Game.suits(self, sampler: Sampler) -> Bool {
+  // The page draws a row for each window, so no two may be the same.
+  claim if result {
+    windows = [sampler.old_tear] + @torn
+    every later in 0..windows.size {
+      every earlier in 0..later { windows[earlier] != windows[later] }
+    }
+  }
+
+  // Nor can a saved game have more tears or hints in hand than a new one.
+  claim if result { @torn.size <= sampler.tears and @hints >= 0 }
+
   flosses = sampler.picture().values()
-  @torn.size <= sampler.tears
+  @hints >= 0
+    and @torn.size <= sampler.tears
+    and not @torn.has(sampler.old_tear)
+    and not has_repeats(@torn)
     and (@torn + @chart.keys()).all(square => square.is_within(sampler.size()))
     and crosses_in(@chart).all((_, floss) => flosses.has(floss))
+}
+
+fn has_repeats(squares: [Square]) -> Bool {
+  claim result == any later in 0..squares.size { squares[..later].has(squares[later]) }
+
+  for i, square in squares {
+    if squares[..i].has(square) { return true }
+  }
+
+  false
 }
 
 // The chart with this mark put in each of the squares, or with their marks rubbed out.

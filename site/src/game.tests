@@ -1,4 +1,4 @@
-import ./helpers { at }
+import ./helpers { Spot, at }
 import ./samplers { samplers }
 
 const duckling = samplers[0]
@@ -62,4 +62,38 @@ test "a game survives being saved" {
   game.tear(duckling, at("B5"))
   expect json.decode<Game>(json.encode(game)) == game
   expect game.suits(duckling) and not game.suits(samplers[1])
+}
+
+fn saved(torn: Str, hints: Int) -> Game {
+  squares =
+    torn.words().list().map(name => "\{\"column\":{at(name).column},\"row\":{at(name).row}}")
+  json.decode<Game>("\{\"torn\":[{squares.join(",")}],\"hints\":{hints}}")
+}
+
+test "a saved game is refused if it couldn't have been played" {
+  expect saved("B5 A1 F6", 2).suits(duckling)
+
+  // The duckling is six squares wide, allows three tears, and has its old one at D2.
+  for torn in ["B5 A1 B5", "B5 D2", "A1 B1 C1 D1", "G1"] {
+    expect not saved(torn, 2).suits(duckling)
+  }
+
+  expect not saved("B5", -1).suits(duckling)
+}
+
+type Move = tear(Spot) | cross(Spot) | dot(Spot) | hint | turn
+
+test "a game that's been played is never refused" (moves: List<Move>) {
+  var game = Game()
+  for move in moves {
+    match move {
+      :tear(spot) => game.tear(duckling, all_squares(6)[spot])
+      :cross(spot) => game.set_chart(marked(game.chart, [all_squares(6)[spot]], :cross(:weld)))
+      :dot(spot) => game.set_chart(marked(game.chart, [all_squares(6)[spot]], :dot))
+      :hint => game.count_hint()
+      :turn => game.turn()
+    }
+
+    expect json.decode<Game>(json.encode(game)).suits(duckling)
+  }
 }

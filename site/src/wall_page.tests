@@ -73,6 +73,17 @@ test "a saved game that doesn't suit its sampler is set aside" {
   expect tab.is_visible("Ada Finch, 1839") and windows(tab) == 1
 }
 
+test "a saved game with two windows in one place is set aside" {
+  (b5, old_tear) = (`{"column":1,"row":4}`, `{"column":3,"row":1}`)
+  for (torn, drawn) in [(b5, 2), (b5 + "," + b5, 1), (b5 + "," + old_tear, 1)] {
+    tab = open_blank_tab()
+    tab.store(:local, "samplers", `{"games":{"duckling":{"torn":[` + torn + `]}}}`)
+    tab.visit("/")
+    expect windows(tab) == drawn and tab.count(css(`[aria-label="Sampler 1"] .paper path`)) == drawn
+    tab.close()
+  }
+}
+
 test "an answer isn't applied to a sampler that another tab took down meanwhile" {
   (first, second) = (open_tab("/"), open_tab("/"))
   for (question, answer) in [

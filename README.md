@@ -33,7 +33,7 @@ These are only tested:
 
 - The subtler forced hints, which come from a search that finds no other way to sew the sampler. On small generated samplers, the hints give exactly the crosses shared by all the pictures that fit, as listed by brute force. On a large one the search may give up, and then a forced cross goes unmentioned.
 - That likely crosses are good bets. At the start of the twelve samplers, at least two in three are right. A hint's odds come from up to 40 trial charts, drawn with a bias toward patches of one color, and aren't exact probabilities.
-- That each sampler can be solved without a guess, by a player who always tears where the most squares are in doubt. Other tears may leave some guessing.
+- That each sampler has a set of tears that forces every cross and leaves one tear to spare, so all three stars can be earned without guessing at a cross. Finding those tears takes some luck, since they were chosen with the picture in view. Even a player who always tears where the most squares are in doubt is often left guessing, on the hen, the frog and the crab for example.
 - The stars, the saving, and everything that the page draws and says.
 
 ## The code

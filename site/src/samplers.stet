@@ -180,7 +180,7 @@ pub const samplers: List<Sampler> = [
     year: 1877,
     verse: ("We two sit up when day is through.", "I ask for light, and he asks who."),
     old_tear: Square { column: 4, row: 3 },
-    tears: 5,
+    tears: 6,
     pattern: """
       .w.....w.
       .wwwwwww.

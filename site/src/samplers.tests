@@ -1,10 +1,13 @@
 import ./cloth { all_squares }
 import ./clues { clues_of }
 import ./deduction { deduce }
+import ./game { Game, marked }
+import ./helpers { at }
 import ./windows { touches }
 
 // A careful player, who can't see the picture, tears wherever the most squares are still in doubt.
-// This returns how many tears it takes before every cross is forced.
+// This returns how many tears it takes before every cross is forced. It breaks ties in just one
+// way, and another way may take more.
 fn tears_needed(sampler: Sampler) -> Int {
   var torn = List<Square>()
   loop {
@@ -29,8 +32,37 @@ test "every pattern is square, and has only letters that stand for colors" {
   }
 }
 
-test "no sampler needs a guess, if its tears are spent with care" {
+test "one careful player's tears leave no sampler to a guess" {
   for sampler in samplers { expect tears_needed(sampler) <= sampler.tears }
+}
+
+// These were found by a search that could see the pictures.
+table best_tears(animal: Str) -> Str {
+  "duckling" => "B4 D6"
+  "cat"      => "D6 B5"
+  "rabbit"   => "F2 G3 B7 A5"
+  "goldfish" => "H1 B4 F2"
+  "snail"    => "B4 F9 B8 H4"
+  "whale"    => "H5 B4 G5 D3"
+  "hen"      => "I1 G4 G6 D8"
+  "frog"     => "B5 A7 H9 F5 C1"
+  "owl"      => "G9 C3 C8 H2 D7"
+  "crab"     => "G5 H7 C2"
+  "squirrel" => "I9 D6 F8 B2 C3"
+  "fox"      => "I6 G9 B2 D7 B5"
+  else       => ""
+}
+
+test "every sampler's three stars can be earned by charting only what's forced" {
+  sampler = each(samplers)
+  var game = Game()
+  for name in best_tears(sampler.animal).words() { game.tear(sampler, at(name)) }
+  for square, clue in deduce(clues_of(sampler.evidence(game.torn))).crosses {
+    game.set_chart(marked(game.chart, [square], :cross(clue.floss)))
+  }
+
+  game.turn()
+  expect game.honors(sampler) == [:true_chart, :unaided, :sparing]
 }
 
 test "a sampler's picture is its pattern turned left to right" {

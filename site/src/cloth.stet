@@ -57,9 +57,25 @@ pub fn Square.name(self) -> Text { "{column_name(@column)}{@row + 1}" }
 
 // Every square of a cloth, in reading order.
 pub fn all_squares(size: Int) -> List<Square> {
+  claim every square: Square { result.has(square) == square.is_within(size) }
+  claim every later in 0..result.size {
+    every earlier in 0..later { result[earlier] != result[later] }
+  }
+
   var squares = List<Square>()
   for row in 0..size {
-    for column in 0..size { squares.push(Square { column, row }) }
+    invariant every square: Square {
+      squares.has(square) == (square.is_within(size) and square.row < row)
+    }
+
+    for column in 0..size {
+      invariant every square: Square {
+        squares.has(square)
+          == (square.is_within(size) and (square.row, square.column) < (row, column))
+      }
+
+      squares.push(Square { column, row })
+    }
   }
 
   squares

@@ -49,8 +49,31 @@ pub fn Route.place(self, square: Square) -> (Int, Int) {
   }
 }
 
+// Whether the route comes to `first` before `second`, as the stitcher's card describes it.
+pub spec fn Route.is_before(self, first: Square, second: Square) -> Bool {
+  (is_above, is_left) = (first.row < second.row, first.column < second.column)
+  match self {
+    :rows => is_above or (first.row == second.row and is_left)
+    :columns => is_left or (first.column == second.column and is_above)
+    :furrows if first.row != second.row => is_above
+    :furrows => if first.row % 2 == 0 { is_left } else { first.column > second.column }
+    :slants if first.row + first.column == second.row + second.column => is_above
+    :slants => first.row + first.column < second.row + second.column
+  }
+}
+
+// Whether these squares are listed in the route's order, with none of them twice.
+pub spec fn Route.is_followed_by(self, squares: [Square]) -> Bool {
+  every later in 0..squares.size {
+    every earlier in 0..later { @is_before(squares[earlier], squares[later]) }
+  }
+}
+
 // Every square of a cloth, in the order that the route comes to them.
 pub fn Route.squares(self, size: Int) -> List<Square> {
+  claim every square: Square { result.has(square) == square.is_within(size) }
+  claim @is_followed_by(result)
+
   all_squares(size).sorted_by(square => @place(square))
 }
 

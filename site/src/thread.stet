@@ -1,6 +1,7 @@
 // How a picture is sewn, with one thread for each color.
 import ./cloth { Floss, Hole, Picture, Square }
 import ./habits { Method, Route, Step, Stitcher, corner_of }
+import ./numbering { counted_along, number_at, total_of }
 
 // The needle going through a hole. A thread's crosses are numbered from 1, so 7c is the third hole
 // of the seventh cross.
@@ -20,9 +21,14 @@ pub fn crosses_of(picture: Picture, floss: Floss, route: Route) -> List<Square> 
     every earlier in 0..later { route.place(result[earlier]) < route.place(result[later]) }
   }
 
-  picture.keys()
+  claim result.size == total_of(picture, floss)
+  claim every i in 0..result.size { number_at(picture, floss, route, result[i]) == i + 1 }
+
+  crosses = picture.keys()
     .filter(square => picture.get(square) == floss)
     .sorted_by(square => route.place(square))
+  proof counted_along(crosses, picture, floss, route)
+  crosses
 }
 
 // Which cross, counting from 0, and which of its holes a thread's pass belongs to.

@@ -34,8 +34,16 @@ pub proof fn counted_along(squares: [Square], picture: Picture, floss: Floss, ro
       == squares[..i + 1].count(square => picture.get(square) == floss)
   } by {
     (last, so_far) = (squares[i], squares[..i + 1])
-    counts_agree(picture.keys(), so_far, other => picture.get(other) == floss and not route.is_before(last, other))
-    count_same(so_far, other => picture.get(other) == floss and not route.is_before(last, other), square => picture.get(square) == floss)
+    counts_agree(
+      picture.keys(),
+      so_far,
+      other => picture.get(other) == floss and not route.is_before(last, other),
+    )
+    count_same(
+      so_far,
+      other => picture.get(other) == floss and not route.is_before(last, other),
+      square => picture.get(square) == floss,
+    )
   }
 }
 

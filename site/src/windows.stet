@@ -2,6 +2,8 @@
 // middle. It bares that square's four holes, and any strand that passes within its rim.
 import ./cloth { Hole, Square }
 
+part proofs/windows
+
 // The sums here count in half squares from the window's middle, which keeps them whole numbers.
 const radius_squared = 5
 
@@ -13,6 +15,9 @@ fn offset(window: Square, hole: Hole) -> (Int, Int) {
 }
 
 pub fn bares(window: Square, hole: Hole) -> Bool {
+  claim result == is_within_rim(window, hole)
+
+  proof rim_holds_four_holes(window, hole)
   0 <= hole.x - window.column <= 1 and 0 <= hole.y - window.row <= 1
 }
 
@@ -23,13 +28,52 @@ pub fn touches(window: Square, square: Square) -> Bool {
 
 // Whether any part of a straight strand between two holes is in the window.
 pub fn shows(window: Square, from: Hole, to: Hole) -> Bool {
+  claim result == passes_within_rim(window, from, to)
+
+  proof nearest_point_decides(window, from, to)
   if bares(window, from) or bares(window, to) { return true }
   (x, y) = offset(window, from)
   (dx, dy) = (2 * (to.x - from.x), 2 * (to.y - from.y))
+  passes_middle(x, y, dx, dy)
+}
+
+// Whether a strand that starts at (x, y) passes the window's middle, and is within the rim there.
+fn passes_middle(x: Int, y: Int, dx: Int, dy: Int) -> Bool {
+  claim result == passes_square_on(x, y, dx, dy)
+
   length_squared = dx * dx + dy * dy
   along = -(x * dx + y * dy)
   aside = x * dy - y * dx
   0 < along < length_squared and aside * aside <= radius_squared * length_squared
+}
+
+// For the claims above, a point on a strand is a fraction of the way along it.
+spec data Fraction { part: Int, whole: Int }
+
+pub spec fn is_within_rim(window: Square, hole: Hole) -> Bool {
+  opaque
+
+  is_point_within_rim(window, hole, hole, Fraction { part: 0, whole: 1 })
+}
+
+pub spec fn passes_within_rim(window: Square, from: Hole, to: Hole) -> Bool {
+  opaque
+
+  any point: Fraction { is_point_within_rim(window, from, to, point) }
+}
+
+spec fn is_point_within_rim(window: Square, from: Hole, to: Hole, point: Fraction) -> Bool {
+  (x, y) = (2 * (from.x - window.column) - 1, 2 * (from.y - window.row) - 1)
+  0 <= point.part <= point.whole
+    and point.whole > 0
+    and reach(x, y, 2 * (to.x - from.x), 2 * (to.y - from.y), point.part, point.whole)
+      <= radius_squared * point.whole * point.whole
+}
+
+// The square of the distance to a point on a strand, times the square of `whole`.
+spec fn reach(x: Int, y: Int, dx: Int, dy: Int, part: Int, whole: Int) -> Int {
+  (across, down) = (x * whole + dx * part, y * whole + dy * part)
+  across * across + down * down
 }
 
 type Coordinate = Int where 0 <= it <= 8

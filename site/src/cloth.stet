@@ -34,6 +34,11 @@ pub fn Square.hole(self, corner: Corner) -> Hole {
   Hole { x: @column + corner.right, y: @row + corner.down }
 }
 
+// The same for claims, where it can't overflow.
+pub spec fn Square.has_hole(self, corner: Corner, hole: Hole) -> Bool {
+  hole.x == @column + corner.right and hole.y == @row + corner.down
+}
+
 // The square that has this hole at that corner.
 pub fn Hole.square(self, corner: Corner) -> Square {
   claim result.hole(corner) == self

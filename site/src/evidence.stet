@@ -1,9 +1,12 @@
 // All that the player can know about a sampler without turning it round. The hints are given only
 // this, and never the picture.
-import ./cloth { Floss, Hole, Picture, Square }
-import ./habits { Stitcher, corner_of }
+import ./cloth { Corner, Floss, Hole, Picture, Square }
+import ./habits { Step, Stitcher, corner_of }
+import ./numbering { total_of }
 import ./thread { Pass, Stitch, sew }
-import ./windows { bares, shows }
+import ./windows { bares, is_within_rim, passes_within_rim, shows }
+
+part proofs/evidence
 
 // A color, and how many crosses were sewn with it.
 pub data Skein { floss: Floss, crosses: Int }
@@ -23,6 +26,8 @@ pub data Pin { floss: Floss, square: Square, pass: Pass }
 
 // What lies on the back of one thread. Its two ends are knots, which begin and end at one hole.
 pub fn back_of(stitches: [Stitch]) -> List<Stitch> {
+  claim every strand: Stitch { result.has(strand) == is_on_back(strand, stitches) }
+
   [first, ..] = stitches else return []
   last = stitches[stitches.size - 1]
   [Stitch { ..first, side: :back, to: first.from }]
@@ -32,10 +37,17 @@ pub fn back_of(stitches: [Stitch]) -> List<Stitch> {
 
 // The colors in a picture, with the commonest first.
 pub fn skeins_of(picture: Picture) -> List<Skein> {
-  Floss.all
-    .map(floss => Skein { floss, crosses: picture.count((_, color) => color == floss) })
-    .filter(skein => skein.crosses > 0)
-    .sorted_by(skein => -skein.crosses)
+  claim are_skeins_of(result, picture)
+  claim every skein in result { skein.crosses > 0 }
+
+  counted =
+    Floss.all.map(floss => Skein { floss, crosses: picture.count((_, color) => color == floss) })
+  used = counted.filter(skein => skein.crosses > 0)
+  prove every _, floss in picture {
+    counted[Int(floss)].floss == floss and used.has(counted[Int(floss)])
+  }
+
+  used.sorted_by(skein => -skein.crosses)
 }
 
 // The strands of one color that show in any of the windows.
@@ -45,20 +57,84 @@ pub fn strands_shown(
   stitcher: Stitcher,
   windows: [Square],
 ) -> List<Stitch> {
-  back_of(sew(picture, floss, stitcher))
-    .filter(strand => windows.any(window => shows(window, strand.from.hole, strand.to.hole)))
+  // Nothing on the back is left out if it passes through a window, and nothing else is given away.
+  claim every strand: Stitch {
+    result.has(strand) == would_show(strand, picture, floss, stitcher, windows)
+  }
+
+  claim every strand in result {
+    strand.side == :back and is_seen(strand.from.hole, strand.to.hole, windows)
+  }
+
+  claim every strand in result {
+    strand.floss == floss and is_read_truly(strand, picture, stitcher)
+  }
+
+  claim misses_nothing(result, picture, floss, stitcher, windows)
+
+  stitches = sew(picture, floss, stitcher)
+  back = back_of(stitches)
+  proof back_has_every_pass(stitches, back)
+  shown =
+    back.filter(strand => windows.any(window => shows(window, strand.from.hole, strand.to.hole)))
+  prove every square: Square {
+    every step: Step {
+      if picture.get(square) == floss {
+        any strand in back { strand.meets(square, step, stitcher) }
+      }
+    }
+  }
+
+  prove every corner: Corner {
+    any step in Step.all { corner_of(stitcher, step) == corner }
+  }
+
+  shown
 }
 
 pub fn observe(picture: Picture, size: Int, stitcher: Stitcher, windows: [Square]) -> Evidence {
+  claim result.size == size and result.stitcher == stitcher and result.windows == windows
+  claim if is_on_cloth(picture, size) { result.agrees_with(picture) }
+  claim result.is_back_of(picture)
+  claim every skein in result.skeins { skein.crosses > 0 }
+
+  // Nothing is given away but strands on the back that pass through a window.
+  claim every strand in result.strands {
+    strand.side == :back and is_seen(strand.from.hole, strand.to.hole, windows)
+  }
+
   skeins = skeins_of(picture)
   strands = skeins.flat_map(skein => strands_shown(picture, skein.floss, stitcher, windows))
+  prove every strand in strands { would_show(strand, picture, strand.floss, stitcher, windows) }
+  prove every strand: Stitch {
+    if would_show(strand, picture, strand.floss, stitcher, windows) { strands.has(strand) }
+  } by {
+    prove total_of(picture, strand.floss) > 0
+    prove any skein in skeins { skein.floss == strand.floss }
+  }
+
   Evidence { size, stitcher, skeins, windows, strands }
 }
 
 // Whether this picture would look just the same from behind.
 pub fn Evidence.fits(self, picture: Picture) -> Bool {
+  claim if result { @agrees_with(picture) }
+  claim if result { @is_back_of(picture) }
+
   picture.all((square, _) => square.is_within(@size))
     and observe(picture, @size, @stitcher, @windows) == self
+}
+
+// The test isn't so strict that it turns away the picture that the evidence came from.
+pub proof fn a_picture_fits_itself(
+  picture: Picture,
+  size: Int,
+  stitcher: Stitcher,
+  windows: [Square],
+) {
+  claim if observe(picture, size, stitcher, windows) returns evidence {
+    evidence.fits(picture) == is_on_cloth(picture, size)
+  }
 }
 
 // A pin for each end of each strand, so a cross may have as many as four.
@@ -100,4 +176,98 @@ pub fn Evidence.is_bared(self, hole: Hole) -> Bool { @windows.any(window => bare
 // The number of each pinned cross in its thread.
 pub fn Evidence.numbers(self, floss: Floss) -> Map<Square, Int> {
   Map.of(@pins().filter(pin => pin.floss == floss), pin => (pin.square, pin.pass.cross))
+}
+
+// The rest of this file is only for claims.
+
+// The strands are just those that would show if this picture were sewn.
+pub spec fn Evidence.is_back_of(self, picture: Picture) -> Bool {
+  every strand: Stitch {
+    @strands.has(strand) == would_show(strand, picture, strand.floss, @stitcher, @windows)
+  }
+}
+
+spec fn would_show(
+  strand: Stitch,
+  picture: Picture,
+  floss: Floss,
+  stitcher: Stitcher,
+  windows: [Square],
+) -> Bool {
+  opaque
+
+  total_of(picture, floss) > 0
+    and is_on_back(strand, sew(picture, floss, stitcher))
+    and is_seen(strand.from.hole, strand.to.hole, windows)
+}
+
+// All that the hints may take the evidence to say about a picture. It's so of every one that fits.
+pub spec fn Evidence.agrees_with(self, picture: Picture) -> Bool {
+  is_on_cloth(picture, @size)
+    and are_skeins_of(@skeins, picture)
+    and (every strand in @strands { is_read_truly(strand, picture, @stitcher) })
+    and (every floss: Floss {
+      misses_nothing(@strands, picture, floss, @stitcher, @windows)
+    })
+}
+
+pub spec fn is_on_cloth(picture: Picture, size: Int) -> Bool {
+  every square, _ in picture { square.is_within(size) }
+}
+
+// Each of the picture's colors is listed once, with the right count.
+pub spec fn are_skeins_of(skeins: [Skein], picture: Picture) -> Bool {
+  skeins.all_distinct(skein => skein.floss)
+    and (every skein in skeins { skein.crosses == total_of(picture, skein.floss) })
+    and (every _, floss in picture {
+      any skein in skeins { skein.floss == floss }
+    })
+}
+
+pub spec fn is_read_truly(strand: Stitch, picture: Picture, stitcher: Stitcher) -> Bool {
+  strand.from.is_true_of(picture, strand.floss, stitcher)
+    and strand.to.is_true_of(picture, strand.floss, stitcher)
+}
+
+// A cross that has a hole in a window is at the end of one of these strands.
+pub spec fn misses_nothing(
+  strands: [Stitch],
+  picture: Picture,
+  floss: Floss,
+  stitcher: Stitcher,
+  windows: [Square],
+) -> Bool {
+  every square: Square {
+    if picture.get(square) == floss and has_bared_hole(square, windows) {
+      is_pinned(square, floss, strands, stitcher)
+    }
+  }
+}
+
+pub spec fn has_bared_hole(square: Square, windows: [Square]) -> Bool {
+  any corner: Corner {
+    any hole: Hole {
+      square.has_hole(corner, hole) and any window in windows { is_within_rim(window, hole) }
+    }
+  }
+}
+
+pub spec fn is_pinned(square: Square, floss: Floss, strands: [Stitch], stitcher: Stitcher) -> Bool {
+  any strand in strands {
+    strand.floss == floss
+      and (strand.from.is_on(square, stitcher) or strand.to.is_on(square, stitcher))
+  }
+}
+
+pub spec fn is_seen(from: Hole, to: Hole, windows: [Square]) -> Bool {
+  any window in windows { passes_within_rim(window, from, to) }
+}
+
+// A stitch on the back, or the knot at either end of the thread.
+spec fn is_on_back(strand: Stitch, stitches: [Stitch]) -> Bool {
+  if strand.side == :front or stitches.is_empty() { return false }
+  (first, last) = (stitches[0], stitches[stitches.size - 1])
+  stitches.has(strand)
+    or (strand.floss == first.floss and strand.from == first.from and strand.to == first.from)
+    or (strand.floss == last.floss and strand.from == last.to and strand.to == last.to)
 }

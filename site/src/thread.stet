@@ -14,6 +14,26 @@ pub data Stitch { floss: Floss, side: Side, from: Pass, to: Pass }
 
 pub fn Pass.name(self) -> Text { "{@cross}{@step.name}" }
 
+// Whether this is the hole of that square which its letter names.
+pub spec fn Pass.is_on(self, square: Square, stitcher: Stitcher) -> Bool {
+  square.has_hole(corner_of(stitcher, @step), @hole)
+}
+
+// Whether the picture has a cross of this color and this number, just where the letter says.
+pub spec fn Pass.is_true_of(self, picture: Picture, floss: Floss, stitcher: Stitcher) -> Bool {
+  any square: Square {
+    @is_on(square, stitcher)
+      and picture.get(square) == floss
+      and number_at(picture, floss, stitcher.route, square) == @cross
+  }
+}
+
+// Whether a stitch begins or ends at that hole of the square's own cross.
+pub spec fn Stitch.meets(self, square: Square, step: Step, stitcher: Stitcher) -> Bool {
+  (@from.step == step and @from.is_on(square, stitcher))
+    or (@to.step == step and @to.is_on(square, stitcher))
+}
+
 // The squares that have a cross of this color, in the order that they're sewn.
 pub fn crosses_of(picture: Picture, floss: Floss, route: Route) -> List<Square> {
   claim every square: Square { result.has(square) == (picture.get(square) == floss) }
@@ -81,6 +101,18 @@ pub fn sew(picture: Picture, floss: Floss, stitcher: Stitcher) -> List<Stitch> {
     }
   }
 
+  claim every stitch in result {
+    stitch.from.is_true_of(picture, floss, stitcher)
+      and stitch.to.is_true_of(picture, floss, stitcher)
+  }
+
+  // The thread goes through all four holes of every cross.
+  claim every square, color in picture {
+    every step: Step {
+      color != floss or any stitch in result { stitch.meets(square, step, stitcher) }
+    }
+  }
+
   // A needle that came straight back through the same hole would undo its own stitch.
   claim every stitch in result { stitch.from.hole != stitch.to.hole }
 
@@ -129,6 +161,16 @@ pub fn sew(picture: Picture, floss: Floss, stitcher: Stitcher) -> List<Stitch> {
     }
   }
 
+  prove every cross in 0..crosses.size {
+    every step: Step {
+      stitches[step_index(stitcher.method, crosses.size, cross, step)].meets(
+        crosses[cross],
+        step,
+        stitcher,
+      )
+    }
+  }
+
   stitches
 }
 
@@ -155,6 +197,15 @@ spec fn covers(stitch: Stitch, diagonal: Diagonal) -> Bool {
 spec fn leg_index(stitcher: Stitcher, cross_count: Int, cross: Int, is_falling: Bool) -> Int {
   is_first_leg = is_falling == (stitcher == :martha)
   match stitcher.method {
+    :one_by_one => if is_first_leg { 4 * cross } else { 4 * cross + 2 }
+    :out_and_home => if is_first_leg { 2 * cross } else { 4 * cross_count - 2 - 2 * cross }
+  }
+}
+
+// Where in a thread the front stitch comes that has one hole of a cross.
+spec fn step_index(method: Method, cross_count: Int, cross: Int, step: Step) -> Int {
+  is_first_leg = step is :a | :b
+  match method {
     :one_by_one => if is_first_leg { 4 * cross } else { 4 * cross + 2 }
     :out_and_home => if is_first_leg { 2 * cross } else { 4 * cross_count - 2 - 2 * cross }
   }

@@ -29,6 +29,7 @@ pub fn touches(window: Square, square: Square) -> Bool {
 // Whether any part of a straight strand between two holes is in the window.
 pub fn shows(window: Square, from: Hole, to: Hole) -> Bool {
   claim result == passes_within_rim(window, from, to)
+  claim if is_within_rim(window, from) or is_within_rim(window, to) { result }
 
   proof nearest_point_decides(window, from, to)
   if bares(window, from) or bares(window, to) { return true }

@@ -1,8 +1,8 @@
 // All that the player can know about a sampler without turning it round. The hints are given only
 // this, and never the picture.
 import ./cloth { Corner, Floss, Hole, Picture, Square }
-import ./habits { Step, Stitcher, corner_of }
-import ./numbering { total_of }
+import ./habits { Route, Step, Stitcher, corner_of }
+import ./numbering { number_at, total_of }
 import ./thread { Pass, Stitch, sew }
 import ./windows { bares, is_within_rim, passes_within_rim, shows }
 
@@ -139,6 +139,13 @@ pub proof fn a_picture_fits_itself(
 
 // A pin for each end of each strand, so a cross may have as many as four.
 pub fn Evidence.pins(self) -> List<Pin> {
+  claim every pin in result { @is_pin(pin) }
+  claim every strand in @strands {
+    every pass in [strand.from, strand.to] {
+      any pin in result { pin.floss == strand.floss and pin.pass == pass }
+    }
+  }
+
   @strands.flat_map(strand => [@pin(strand.floss, strand.from), @pin(strand.floss, strand.to)])
 }
 
@@ -149,14 +156,22 @@ fn Evidence.pin(self, floss: Floss, pass: Pass) -> Pin {
 // One pin for each pinned cross, which is all that the page needs to label. They're chosen to be in
 // the windows if they can, and then to share as few holes as they can.
 pub fn Evidence.tags(self) -> List<Pin> {
+  claim every tag in result { @is_pin(tag) }
+
   var choices = Map<Square, List<Pin>>()
   for pin in @pins() {
+    invariant every _, pins in choices {
+      every choice in pins { @is_pin(choice) }
+    }
+
     edit pins = choices.get_or_insert(pin.square, [])
     if not pins.has(pin) { pins.push(pin) }
   }
 
   var tags = List<Pin>()
   for pins in choices.values().sorted_by(pins => pins.count(pin => @is_bared(pin.pass.hole))) {
+    invariant every tag in tags { @is_pin(tag) }
+
     best = pins.min_by(
       pin => (not @is_bared(pin.pass.hole), tags.count(tag => tag.pass.hole == pin.pass.hole))
     )
@@ -171,10 +186,22 @@ pub fn Evidence.is_read(self, strand: Stitch, charted: Picture) -> Bool {
   [strand.from, strand.to].all(pass => charted.get(@pin(strand.floss, pass).square) == strand.floss)
 }
 
-pub fn Evidence.is_bared(self, hole: Hole) -> Bool { @windows.any(window => bares(window, hole)) }
+pub fn Evidence.is_bared(self, hole: Hole) -> Bool {
+  claim result == any window in @windows { is_within_rim(window, hole) }
+
+  @windows.any(window => bares(window, hole))
+}
 
 // The number of each pinned cross in its thread.
 pub fn Evidence.numbers(self, floss: Floss) -> Map<Square, Int> {
+  claim every square: Square {
+    result.has(square) == is_pinned(square, floss, @strands, @stitcher)
+  }
+
+  claim every picture: Picture {
+    if @agrees_with(picture) { are_numbers_of(result, picture, floss, @stitcher.route) }
+  }
+
   Map.of(@pins().filter(pin => pin.floss == floss), pin => (pin.square, pin.pass.cross))
 }
 
@@ -209,6 +236,23 @@ pub spec fn Evidence.agrees_with(self, picture: Picture) -> Bool {
     and (every floss: Floss {
       misses_nothing(@strands, picture, floss, @stitcher, @windows)
     })
+}
+
+pub spec fn Evidence.is_pin(self, pin: Pin) -> Bool {
+  pin.pass.is_on(pin.square, @stitcher) and any strand in @strands {
+    strand.floss == pin.floss and (strand.from == pin.pass or strand.to == pin.pass)
+  }
+}
+
+pub spec fn are_numbers_of(
+  numbers: Map<Square, Int>,
+  picture: Picture,
+  floss: Floss,
+  route: Route,
+) -> Bool {
+  every square, number in numbers {
+    picture.get(square) == floss and number_at(picture, floss, route, square) == number
+  }
 }
 
 pub spec fn is_on_cloth(picture: Picture, size: Int) -> Bool {

@@ -31,6 +31,17 @@ pub fn forced_hint(evidence: Evidence, charted: Picture) -> Hint {
     }
   }
 
+  // So it's right about every picture that fits the visible thread.
+  claim every picture: Picture {
+    if evidence.fits(picture) {
+      match result {
+        :forced(cross) if cross.clue is not none => picture.get(cross.square) == cross.floss
+        :mistaken(cross) if cross.clue is not none => picture.get(cross.square) != cross.floss
+        else => true
+      }
+    }
+  }
+
   deduction = deduce(clues_of(evidence))
   plain_hint(deduction, charted) else searched_hint(Search(evidence, deduction), charted)
 }

@@ -13,6 +13,11 @@ pub spec fn number_at(picture: Picture, floss: Floss, route: Route, square: Squa
   picture.keys().count(other => picture.get(other) == floss and not route.is_before(square, other))
 }
 
+// How many of these squares have a cross of one color.
+pub spec fn sewn_in(squares: [Square], picture: Picture, floss: Floss) -> Int {
+  squares.count(square => picture.get(square) == floss)
+}
+
 // Whether a list goes along the route, and comes to every cross of one color.
 pub spec fn visits_all(squares: [Square], picture: Picture, floss: Floss, route: Route) -> Bool {
   route.is_followed_by(squares)

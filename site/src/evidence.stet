@@ -2,9 +2,9 @@
 // this, and never the picture.
 import ./cloth { Corner, Floss, Hole, Picture, Square }
 import ./habits { Route, Step, Stitcher, corner_of }
-import ./numbering { number_at, total_of }
-import ./thread { Pass, Stitch, sew }
-import ./windows { bares, is_within_rim, passes_within_rim, shows }
+import ./numbering { are_consecutive, number_at, total_of }
+import ./thread { Pass, Stitch, joins, sew, visits_crosses }
+import ./windows { bared_ends_show, bares, is_within_rim, passes_within_rim, shows }
 
 part proofs/evidence
 
@@ -71,25 +71,20 @@ pub fn strands_shown(
   }
 
   claim misses_nothing(result, picture, floss, stitcher, windows)
+  claim misses_no_join(result, picture, floss, stitcher, windows)
 
   stitches = sew(picture, floss, stitcher)
-  back = back_of(stitches)
-  proof back_has_every_pass(stitches, back)
-  shown =
-    back.filter(strand => windows.any(window => shows(window, strand.from.hole, strand.to.hole)))
-  prove every square: Square {
-    every step: Step {
-      if picture.get(square) == floss {
-        any strand in back { strand.meets(square, step, stitcher) }
-      }
-    }
-  }
-
-  prove every corner: Corner {
-    any step in Step.all { corner_of(stitcher, step) == corner }
-  }
-
+  shown = seen_on_back(stitches, windows)
+  proof bared_holes_pin(stitches, shown, picture, floss, stitcher, windows)
+  proof seen_joins_pin(stitches, shown, floss, stitcher, windows)
   shown
+}
+
+fn seen_on_back(stitches: [Stitch], windows: [Square]) -> List<Stitch> {
+  claim is_seen_on_back(result, stitches, windows)
+
+  back_of(stitches)
+    .filter(strand => windows.any(window => shows(window, strand.from.hole, strand.to.hole)))
 }
 
 pub fn observe(picture: Picture, size: Int, stitcher: Stitcher, windows: [Square]) -> Evidence {
@@ -236,6 +231,9 @@ pub spec fn Evidence.agrees_with(self, picture: Picture) -> Bool {
     and (every floss: Floss {
       misses_nothing(@strands, picture, floss, @stitcher, @windows)
     })
+    and (every floss: Floss {
+      misses_no_join(@strands, picture, floss, @stitcher, @windows)
+    })
 }
 
 pub spec fn Evidence.is_pin(self, pin: Pin) -> Bool {
@@ -288,6 +286,56 @@ pub spec fn misses_nothing(
   }
 }
 
+// So are two crosses if the thread between them passes through a window.
+pub spec fn misses_no_join(
+  strands: [Stitch],
+  picture: Picture,
+  floss: Floss,
+  stitcher: Stitcher,
+  windows: [Square],
+) -> Bool {
+  every first: Square {
+    every second: Square {
+      if are_consecutive(first, second, picture, floss, stitcher.route)
+          and is_join_seen(first, second, stitcher, windows) {
+        is_pinned(first, floss, strands, stitcher) and is_pinned(second, floss, strands, stitcher)
+      }
+    }
+  }
+}
+
+pub spec fn is_join_seen(
+  first: Square,
+  second: Square,
+  stitcher: Stitcher,
+  windows: [Square],
+) -> Bool {
+  opaque
+
+  match stitcher.method {
+    :one_by_one => is_carry_seen(first, :d, second, :a, stitcher, windows)
+    :out_and_home => is_carry_seen(first, :b, second, :a, stitcher, windows)
+      or is_carry_seen(second, :d, first, :c, stitcher, windows)
+  }
+}
+
+pub spec fn is_carry_seen(
+  from: Square,
+  from_step: Step,
+  to: Square,
+  to_step: Step,
+  stitcher: Stitcher,
+  windows: [Square],
+) -> Bool {
+  any start: Hole {
+    any end: Hole {
+      from.has_hole(corner_of(stitcher, from_step), start)
+        and to.has_hole(corner_of(stitcher, to_step), end)
+        and is_seen(start, end, windows)
+    }
+  }
+}
+
 pub spec fn has_bared_hole(square: Square, windows: [Square]) -> Bool {
   any corner: Corner {
     any hole: Hole {
@@ -314,4 +362,11 @@ spec fn is_on_back(strand: Stitch, stitches: [Stitch]) -> Bool {
   stitches.has(strand)
     or (strand.floss == first.floss and strand.from == first.from and strand.to == first.from)
     or (strand.floss == last.floss and strand.from == last.to and strand.to == last.to)
+}
+
+spec fn is_seen_on_back(shown: [Stitch], stitches: [Stitch], windows: [Square]) -> Bool {
+  every strand: Stitch {
+    shown.has(strand)
+      == (is_on_back(strand, stitches) and is_seen(strand.from.hole, strand.to.hole, windows))
+  }
 }

@@ -13,6 +13,19 @@ pub spec fn number_at(picture: Picture, floss: Floss, route: Route, square: Squa
   picture.keys().count(other => picture.get(other) == floss and not route.is_before(square, other))
 }
 
+// Whether these squares have two crosses of one color, the second sewn next after the first.
+pub spec fn are_consecutive(
+  first: Square,
+  second: Square,
+  picture: Picture,
+  floss: Floss,
+  route: Route,
+) -> Bool {
+  picture.get(first) == floss
+    and picture.get(second) == floss
+    and number_at(picture, floss, route, second) == number_at(picture, floss, route, first) + 1
+}
+
 // How many of these squares have a cross of one color.
 pub spec fn sewn_in(squares: [Square], picture: Picture, floss: Floss) -> Int {
   squares.count(square => picture.get(square) == floss)

@@ -1,7 +1,9 @@
 // How a picture is sewn, with one thread for each color.
 import ./cloth { Floss, Hole, Picture, Square }
 import ./habits { Method, Route, Step, Stitcher, corner_of }
-import ./numbering { counted_along, number_at, total_of }
+import ./numbering { are_consecutive, counted_along, number_at, total_of }
+
+part proofs/thread
 
 // The needle going through a hole. A thread's crosses are numbered from 1, so 7c is the third hole
 // of the seventh cross.
@@ -32,6 +34,62 @@ pub spec fn Pass.is_true_of(self, picture: Picture, floss: Floss, stitcher: Stit
 pub spec fn Stitch.meets(self, square: Square, step: Step, stitcher: Stitcher) -> Bool {
   (@from.step == step and @from.is_on(square, stitcher))
     or (@to.step == step and @to.is_on(square, stitcher))
+}
+
+// Every pass's name is true of the picture, the thread goes through all four holes of every cross,
+// and it's carried straight from each cross to the next.
+pub spec fn visits_crosses(
+  stitches: [Stitch],
+  picture: Picture,
+  floss: Floss,
+  stitcher: Stitcher,
+) -> Bool {
+  opaque
+
+  (every stitch in stitches {
+    stitch.from.is_true_of(picture, floss, stitcher)
+      and stitch.to.is_true_of(picture, floss, stitcher)
+  })
+    and (every square, color in picture {
+      every step: Step {
+        color != floss or any stitch in stitches { stitch.meets(square, step, stitcher) }
+      }
+    })
+    and (every first: Square {
+      every second: Square {
+        if are_consecutive(first, second, picture, floss, stitcher.route) {
+          joins(stitches, first, second, stitcher)
+        }
+      }
+    })
+}
+
+// Whether the thread is carried on the back between these crosses, as the stitcher's method has it.
+pub spec fn joins(stitches: [Stitch], first: Square, second: Square, stitcher: Stitcher) -> Bool {
+  opaque
+
+  match stitcher.method {
+    :one_by_one => carries(stitches, first, :d, second, :a, stitcher)
+    :out_and_home => carries(stitches, first, :b, second, :a, stitcher)
+      and carries(stitches, second, :d, first, :c, stitcher)
+  }
+}
+
+spec fn carries(
+  stitches: [Stitch],
+  from: Square,
+  from_step: Step,
+  to: Square,
+  to_step: Step,
+  stitcher: Stitcher,
+) -> Bool {
+  any stitch in stitches {
+    stitch.side == :back
+      and stitch.from.step == from_step
+      and stitch.from.is_on(from, stitcher)
+      and stitch.to.step == to_step
+      and stitch.to.is_on(to, stitcher)
+  }
 }
 
 // The squares that have a cross of this color, in the order that they're sewn.
@@ -87,6 +145,8 @@ fn stitch_at(crosses: [Square], floss: Floss, stitcher: Stitcher, index: Int) ->
 
 // All the stitches of one color, from the first to the last.
 pub fn sew(picture: Picture, floss: Floss, stitcher: Stitcher) -> List<Stitch> {
+  claim result.is_empty() == (total_of(picture, floss) == 0)
+
   // The thread is continuous, and it changes sides at every hole.
   claim every i in 1..result.size { result[i].from == result[i - 1].to }
   claim every i in 1..result.size { result[i].side != result[i - 1].side }
@@ -101,17 +161,7 @@ pub fn sew(picture: Picture, floss: Floss, stitcher: Stitcher) -> List<Stitch> {
     }
   }
 
-  claim every stitch in result {
-    stitch.from.is_true_of(picture, floss, stitcher)
-      and stitch.to.is_true_of(picture, floss, stitcher)
-  }
-
-  // The thread goes through all four holes of every cross.
-  claim every square, color in picture {
-    every step: Step {
-      color != floss or any stitch in result { stitch.meets(square, step, stitcher) }
-    }
-  }
+  claim visits_crosses(result, picture, floss, stitcher)
 
   // A needle that came straight back through the same hole would undo its own stitch.
   claim every stitch in result { stitch.from.hole != stitch.to.hole }
@@ -161,16 +211,7 @@ pub fn sew(picture: Picture, floss: Floss, stitcher: Stitcher) -> List<Stitch> {
     }
   }
 
-  prove every cross in 0..crosses.size {
-    every step: Step {
-      stitches[step_index(stitcher.method, crosses.size, cross, step)].meets(
-        crosses[cross],
-        step,
-        stitcher,
-      )
-    }
-  }
-
+  proof crosses_are_visited(stitches, crosses, picture, floss, stitcher)
   stitches
 }
 
@@ -197,15 +238,6 @@ spec fn covers(stitch: Stitch, diagonal: Diagonal) -> Bool {
 spec fn leg_index(stitcher: Stitcher, cross_count: Int, cross: Int, is_falling: Bool) -> Int {
   is_first_leg = is_falling == (stitcher == :martha)
   match stitcher.method {
-    :one_by_one => if is_first_leg { 4 * cross } else { 4 * cross + 2 }
-    :out_and_home => if is_first_leg { 2 * cross } else { 4 * cross_count - 2 - 2 * cross }
-  }
-}
-
-// Where in a thread the front stitch comes that has one hole of a cross.
-spec fn step_index(method: Method, cross_count: Int, cross: Int, step: Step) -> Int {
-  is_first_leg = step is :a | :b
-  match method {
     :one_by_one => if is_first_leg { 4 * cross } else { 4 * cross + 2 }
     :out_and_home => if is_first_leg { 2 * cross } else { 4 * cross_count - 2 - 2 * cross }
   }

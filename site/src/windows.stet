@@ -29,7 +29,6 @@ pub fn touches(window: Square, square: Square) -> Bool {
 // Whether any part of a straight strand between two holes is in the window.
 pub fn shows(window: Square, from: Hole, to: Hole) -> Bool {
   claim result == passes_within_rim(window, from, to)
-  claim if is_within_rim(window, from) or is_within_rim(window, to) { result }
 
   proof nearest_point_decides(window, from, to)
   if bares(window, from) or bares(window, to) { return true }
@@ -46,6 +45,15 @@ fn passes_middle(x: Int, y: Int, dx: Int, dy: Int) -> Bool {
   along = -(x * dx + y * dy)
   aside = x * dy - y * dx
   0 < along < length_squared and aside * aside <= radius_squared * length_squared
+}
+
+// A strand that ends in a window passes through it.
+pub proof fn bared_ends_show(window: Square, from: Hole, to: Hole) {
+  claim if is_within_rim(window, from) or is_within_rim(window, to) {
+    passes_within_rim(window, from, to)
+  }
+
+  nearest_point_decides(window, from, to)
 }
 
 // For the claims above, a point on a strand is a fraction of the way along it.

@@ -1,7 +1,8 @@
 // What the visible thread says. Every clue has one form: of these squares, this many have a cross
 // of this color.
+import ./backs { are_numbers_of, has_bared_hole, is_pinned }
 import ./cloth { Corner, Floss, Hole, Picture, Square, all_squares }
-import ./evidence { Evidence, Pin, Skein, are_numbers_of, has_bared_hole, is_pinned }
+import ./evidence { Evidence, Pin, Skein }
 import ./numbering { counted_along, sewn_in }
 
 // The part of a thread between two numbered crosses. Either end is none where it runs to the

@@ -17,7 +17,7 @@ pub fn Deduction.allows(self, square: Square, floss: Floss) -> Bool {
   not @ruled_out.has((square, floss))
 }
 
-spec fn is_true_of(deduction: Deduction, picture: Picture) -> Bool {
+pub spec fn is_true_of(deduction: Deduction, picture: Picture) -> Bool {
   (every square, clue in deduction.crosses { picture.get(square) == clue.floss })
     and (every entry, _ in deduction.ruled_out { picture.get(entry.0) != entry.1 })
 }

@@ -70,7 +70,7 @@ fn Attempt.fill_from(edit self, position: Int, search: Search, edit rng: Rng) ->
   for choice in @choices(position, search, edit rng) {
     if choice is some(thread) {
       before = @progress[thread]
-      @progress[thread] = Progress { sewn: before.sewn + 1, next: position + 1 }
+      @progress[thread] = before.with_cross(position)
       @picture[square] = search.threads[thread].floss
       if @fill_from(position + 1, search, edit rng) { return true }
       @progress[thread] = before

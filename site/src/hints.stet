@@ -31,19 +31,23 @@ pub fn forced_hint(evidence: Evidence, charted: Picture) -> Hint {
     }
   }
 
-  // So it's right about every picture that fits the visible thread.
+  // With a reason or without, it's right about every picture that fits the visible thread.
   claim every picture: Picture {
-    if evidence.fits(picture) {
-      match result {
-        :forced(cross) if cross.clue is not none => picture.get(cross.square) == cross.floss
-        :mistaken(cross) if cross.clue is not none => picture.get(cross.square) != cross.floss
-        else => true
-      }
-    }
+    if evidence.fits(picture) { is_right_about(result, picture) }
   }
+
+  claim result is :forced(_) | :mistaken(_) | :none_forced
 
   deduction = deduce(clues_of(evidence))
   plain_hint(deduction, charted) else searched_hint(Search(evidence, deduction), charted)
+}
+
+spec fn is_right_about(hint: Hint, picture: Picture) -> Bool {
+  match hint {
+    :forced(cross) => picture.get(cross.square) == cross.floss
+    :mistaken(cross) => picture.get(cross.square) != cross.floss
+    else => true
+  }
 }
 
 fn plain_hint(deduction: Deduction, charted: Picture) -> Hint? {
@@ -66,6 +70,15 @@ fn plain_hint(deduction: Deduction, charted: Picture) -> Hint? {
 }
 
 fn searched_hint(search: Search, charted: Picture) -> Hint {
+  claim every picture: Picture {
+    if search.admits(picture) { is_right_about(result, picture) }
+  }
+
+  claim match result {
+    :forced(cross) | :mistaken(cross) => cross.clue is none
+    else => result == :none_forced
+  }
+
   var rng = random.new(1)
   var pictures = sample(search, edit rng)
   for square, floss in charted {

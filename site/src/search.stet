@@ -2,9 +2,11 @@
 // tries the likelier choices first, and backs up where two colors need the same square.
 import random { Rng }
 import ./cloth { Floss, Picture, Square }
-import ./deduction { Deduction }
+import ./deduction { Deduction, is_true_of }
 import ./evidence { Evidence }
-import ./ways { Progress, Ways }
+import ./ways { Progress, Ways, Weight, has_cross }
+
+part proofs/search
 
 // A search gives up after this many dead ends, so that a hint never keeps the player waiting.
 const patience = 3000
@@ -23,8 +25,15 @@ pub type Search {
   threads: List<Ways>,
   sure: Picture,
 }
+  // The threads all go along the same squares.
+  claim every ways in @threads { ways.squares == @squares }
 
 pub fn Search.new(evidence: Evidence, deduction: Deduction) -> Search {
+  claim result.evidence == evidence
+  claim every picture: Picture {
+    if evidence.agrees_with(picture) and is_true_of(deduction, picture) { result.admits(picture) }
+  }
+
   squares = evidence.stitcher.route.squares(evidence.size)
   threads = evidence.skeins.map(skein => Ways(evidence, deduction, skein, squares))
   sure = Map.of(deduction.crosses.map((square, clue) => (square, clue.floss)), entry => entry)
@@ -34,8 +43,15 @@ pub fn Search.new(evidence: Evidence, deduction: Deduction) -> Search {
 // Looks for a picture that fits, by chance, and favors those whose colors lie in patches.
 pub fn Search.find(self, edit rng: Rng) -> Outcome {
   claim if result is :found(picture) { @evidence.fits(picture) }
+  claim if result == :impossible {
+    every picture: Picture { not @admits(picture) }
+  }
 
   var attempt = Attempt { picture: @sure, progress: @threads.map(_ => Progress {}) }
+  prove every picture: Picture {
+    if @admits(picture) { @is_on_track(picture, attempt.progress, 0) }
+  }
+
   if not attempt.fill_from(0, self, edit rng) {
     return if attempt.dead_ends.size >= patience { :gave_up } else { :impossible }
   }
@@ -47,12 +63,35 @@ pub fn Search.find(self, edit rng: Rng) -> Outcome {
 pub fn Search.find_supposing(self, supposition: Supposition, edit rng: Rng) -> Outcome {
   claim if result is :found(picture) { @evidence.fits(picture) }
 
+  // Nothing is called impossible if it's so in some picture.
+  claim if result == :impossible {
+    every picture: Picture {
+      if @admits(picture) {
+        (picture.get(supposition.square) == supposition.floss) != supposition.is_cross
+      }
+    }
+  }
+
   position = @squares.find(supposition.square) else panic("the square is off the cloth")
   thread = @threads.find_where(ways => ways.floss == supposition.floss)
     else panic("no thread has that color")
   var narrowed = copy self
   narrowed.threads[thread].insist(position, supposition.is_cross)
+  prove every picture: Picture {
+    if @admits(picture)
+        and (picture.get(supposition.square) == supposition.floss) == supposition.is_cross {
+      narrowed.admits(picture)
+    }
+  }
+
   narrowed.find(edit rng)
+}
+
+// Whether a picture is among those that the search looks through.
+pub spec fn Search.admits(self, picture: Picture) -> Bool {
+  opaque
+
+  @threads.all_distinct(ways => ways.floss) and every ways in @threads { ways.admits(picture) }
 }
 
 type Attempt {
@@ -63,20 +102,37 @@ type Attempt {
 
 // Fills the squares from this position on. If it can't, it leaves the picture as it was.
 fn Attempt.fill_from(edit self, position: Int, search: Search, edit rng: Rng) -> Bool {
+  proved require search.are_dead(@dead_ends)
+  claim result or @progress == old @progress
+  claim result or @dead_ends.size >= old @dead_ends.size
+  claim result or search.are_dead(@dead_ends)
+  claim result or @dead_ends.size >= patience or search.is_dead(@progress, position)
+
   if position == search.squares.size { return true }
   if @dead_ends.size >= patience or @dead_ends.has((position, @progress)) { return false }
 
   square = search.squares[position]
-  for choice in @choices(position, search, edit rng) {
+  choices = @choices(position, search, edit rng)
+  for tried, choice in choices {
+    invariant @progress == old @progress and @dead_ends.size >= old @dead_ends.size
+    invariant search.are_dead(@dead_ends)
+    invariant @dead_ends.size >= patience or every picture: Picture {
+      if search.admits(picture) and search.is_on_track(picture, old @progress, position) {
+        not choices[..tried].has(search.choice_in(picture, position))
+      }
+    }
+
     if choice is some(thread) {
       before = @progress[thread]
       @progress[thread] = before.with_cross(position)
+      proof stays_on_track(search, old @progress, @progress, position, choice)
       @picture[square] = search.threads[thread].floss
       if @fill_from(position + 1, search, edit rng) { return true }
       @progress[thread] = before
       if not search.sure.has(square) { _ = @picture.swap_remove(square) }
-    } else if @fill_from(position + 1, search, edit rng) {
-      return true
+    } else {
+      proof stays_on_track(search, old @progress, @progress, position, choice)
+      if @fill_from(position + 1, search, edit rng) { return true }
     }
   }
 
@@ -87,25 +143,60 @@ fn Attempt.fill_from(edit self, position: Int, search: Search, edit rng: Rng) ->
 // The threads that could sew this position, with none for leaving it bare, in the order to try
 // them.
 fn Attempt.choices(self, position: Int, search: Search, edit rng: Rng) -> List<Int?> {
+  claim every picture: Picture {
+    if search.admits(picture) and search.is_on_track(picture, @progress, position) {
+      result.has(search.choice_in(picture, position))
+    }
+  }
+
   threads = search.threads
   passing = List.filled_by(threads.size, i => threads[i].weight_past(@progress[i], position))
   var drawn = List<(F64, Int?)>()
-  for choice in [none] + List.filled_by(threads.size, i => some(i)) {
-    var weight = 1.0
-    for i, ways in threads {
-      weight *= if choice == i {
-        ways.weight_at(@progress[i], position) * @likeness(search.squares[position], ways.floss)
-      } else {
-        passing[i]
+  options = [none] + List.filled_by(threads.size, i => some(i))
+  for tried, choice in options {
+    invariant every picture: Picture {
+      if search.admits(picture)
+          and search.is_on_track(picture, @progress, position)
+          and options[..tried].has(search.choice_in(picture, position)) {
+        any entry in drawn { entry.1 == search.choice_in(picture, position) }
       }
     }
 
+    weight = @weight_of(choice, position, search, passing) else continue
+
     // Sorting by these waiting times puts each choice first in proportion to its weight.
-    if weight > 0.0 { drawn.push((-(1.0 - rng.float()).ln() / weight, choice)) }
+    drawn.push((-(1.0 - rng.float()).ln() / weight, choice))
   }
 
   drawn.sort_with((a, b) => a.0 < b.0)
   drawn.map(entry => entry.1)
+}
+
+// How strongly to favor a choice. It's none if some thread couldn't be finished after it.
+fn Attempt.weight_of(self, choice: Int?, position: Int, search: Search, passing: [Weight]) -> F64? {
+  claim every picture: Picture {
+    if search.admits(picture)
+        and search.is_on_track(picture, @progress, position)
+        and choice == search.choice_in(picture, position)
+        and (every i in 0..search.threads.size {
+          choice == i or (i < passing.size and passing[i] > 0.0)
+        }) {
+      result is not none
+    }
+  }
+
+  var weight = 1.0
+  for i, ways in search.threads {
+    factor = if choice == i { ways.weight_at(@progress[i], position) } else { passing[i] }
+    if factor == 0.0 { return none }
+    weight *= if choice == i {
+      factor * @likeness(search.squares[position], ways.floss)
+    } else {
+      factor
+    }
+  }
+
+  weight
 }
 
 fn Attempt.likeness(self, square: Square, floss: Floss) -> F64 {

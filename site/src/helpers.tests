@@ -1,3 +1,4 @@
+import random
 import ./cloth { Floss, Picture, Square, all_squares }
 import ./evidence { Evidence, observe, strands_shown }
 import ./habits { Stitcher }
@@ -50,6 +51,13 @@ pub fn SmallTrial.evidence(self) -> Evidence {
   for spot in @reds { picture[squares[spot]] = :madder }
   for spot in @blues { picture[squares[spot]] = :woad }
   observe(picture, 4, @stitcher, [squares[@window]])
+}
+
+// Some different squares of a cloth, which are the same for the same seed.
+pub fn scattered(size: Int, count: Int, seed: Int) -> List<Square> {
+  var squares = all_squares(size), rng = random.new(seed)
+  rng.shuffle(edit squares)
+  squares[..count]
 }
 
 // Every picture that fits, found the slow way: by sewing each color in every set of squares.

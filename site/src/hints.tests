@@ -1,6 +1,7 @@
 import ./cloth { all_squares }
 import ./evidence { observe }
-import ./helpers { SmallTrial, all_that_fit, at }
+import ./habits { Stitcher }
+import ./helpers { SmallTrial, all_that_fit, at, scattered }
 import ./patterns { read_pattern }
 import ./samplers { samplers }
 
@@ -11,14 +12,17 @@ fn follow_forced(evidence: Evidence) -> Picture {
   charted
 }
 
+fn shared_by(pictures: [Picture]) -> Picture {
+  var shared = copy pictures[0]
+  shared.retain((square, floss) => pictures.all(picture => picture.get(square) == floss))
+  shared
+}
+
 test "the forced hints give just the crosses that all the pictures that fit have" (
   trial: SmallTrial,
 ) {
   set_time_limit(120s)
-  pictures = all_that_fit(trial.evidence())
-  var shared = copy pictures[0]
-  shared.retain((square, floss) => pictures.all(picture => picture.get(square) == floss))
-  expect follow_forced(trial.evidence()) == shared
+  expect follow_forced(trial.evidence()) == shared_by(all_that_fit(trial.evidence()))
 }
 
 test "a cross is called a mistake just when no picture that fits has it" (trial: SmallTrial) {
@@ -78,4 +82,99 @@ test "a count's hint says which of its squares are taken" {
   evidence = observe(read_pattern("rbrr. ..... ..... ..... .rb.."), 5, :ada, [at("C3")])
   hint = forced_hint(evidence, read_pattern(".b.r. ..... ..... ..... .rb.."))
   expect hint is :forced(cross) and cross.square == at("A1") and cross.excluded == [at("B1")]
+}
+
+// A sampler of six squares a side, with three colors and from two to seven windows.
+fn busy_evidence(seed: Int) -> Evidence {
+  flosses: List<Floss> = [:madder, :madder, :madder, :woad, :woad, :moss, :moss]
+  var picture = Picture()
+  for i, square in scattered(6, flosses.size, seed) { picture[square] = flosses[i] }
+  observe(picture, 6, Stitcher.all[seed % 4], scattered(6, 2 + seed / 4 % 6, seed + 1000))
+}
+
+// Whether the clues leave something in doubt, but not so much that there are millions of pictures.
+fn is_worth_listing(evidence: Evidence) -> Bool {
+  deduction = deduce(clues_of(evidence))
+  doubtful = all_squares(evidence.size).count(
+    square => not deduction.crosses.has(square)
+      and evidence.skeins.any(skein => deduction.allows(square, skein.floss))
+  )
+  1 <= doubtful <= 14
+}
+
+test "with three colors and many windows, the hints still agree with brute force" {
+  set_time_limit(120s)
+  var searched_crosses = 0, searched_mistakes = 0
+  for seed in List.filled_by(120, i => i).filter(seed => is_worth_listing(busy_evidence(seed))) {
+    evidence = busy_evidence(seed)
+    (pictures, forced) = (all_that_fit(evidence), follow_forced(evidence))
+    expect forced == shared_by(pictures)
+    searched_crosses += forced.size - deduce(clues_of(evidence)).crosses.size
+
+    floss = evidence.skeins[seed % 3].floss
+    for square in all_squares(6).filter(square => not forced.has(square)) {
+      var charted = copy forced
+      charted[square] = floss
+      hint = forced_hint(evidence, charted)
+      is_called = hint is :mistaken(cross) and cross.square == square
+      expect is_called == pictures.all(picture => picture.get(square) != floss)
+      if hint is :mistaken(cross) and cross.clue is none { searched_mistakes += 1 }
+    }
+
+    if likely_hint(evidence, forced) is :likely(guess) {
+      expect pictures.has(guess.rival)
+      expect pictures.any(picture => picture.get(guess.square) == guess.floss)
+    }
+  }
+
+  // The clues alone would have got most of that right, so make sure that the search was needed.
+  expect searched_crosses > 0 and searched_mistakes > 0
+}
+
+// Whether each cross that the hints don't give has a picture that fits without it. A real sampler
+// is too large for brute force, so the search proposes those, and they're checked by sewing them.
+fn leaves_out_nothing(evidence: Evidence, picture: Picture, forced: Picture) -> Bool {
+  search = Search(evidence, deduce(clues_of(evidence)))
+  var rng = random.new(2)
+  var rivals = sample(search, edit rng)
+  for square, floss in picture {
+    if forced.has(square) { continue }
+    for _ in 0..5 {
+      if rivals.any(rival => rival.get(square) != floss) { break }
+      outcome = search.find_supposing(Supposition { square, floss, is_cross: false }, edit rng)
+      expect outcome != :impossible
+      if outcome is :found(rival) { rivals.push(rival) }
+    }
+  }
+
+  expect rivals.all(rival => evidence.fits(rival))
+  picture.all(
+    (square, floss) => forced.has(square) or rivals.any(rival => rival.get(square) != floss)
+  )
+}
+
+test "in real games with any number of tears, the hints seldom miss a forced cross" {
+  set_time_limit(120s)
+  var games = 0, unsettled = 0
+  for sampler in samplers {
+    for tears in 1..=sampler.tears {
+      for _ in 0..3 {
+        games += 1
+        evidence = sampler.evidence(scattered(sampler.size(), tears, games))
+        (picture, forced) = (sampler.picture(), follow_forced(evidence))
+        expect forced.all((square, floss) => picture.get(square) == floss)
+        if not leaves_out_nothing(evidence, picture, forced) { unsettled += 1 }
+      }
+    }
+  }
+
+  expect games >= 150 and unsettled * 50 <= games
+}
+
+test "careful tears can leave the frog to a guess, and the hints call it one" {
+  frog = samplers[7]
+  evidence = frog.evidence("F7 C5 B2 H8 B8 H5".words().list().map(at))
+  forced = follow_forced(evidence)
+  expect forced.size < frog.picture().size and leaves_out_nothing(evidence, frog.picture(), forced)
+  expect likely_hint(evidence, forced) is :likely(_)
 }

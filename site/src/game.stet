@@ -69,6 +69,13 @@ pub fn Game.count_hint(edit self) {
 
 pub fn Game.turn(edit self) { @is_turned = true }
 
+// The page's only way to the picture.
+pub fn Game.front(self, sampler: Sampler) -> Picture? {
+  claim (result is none) == not @is_turned
+
+  if @is_turned { sampler.picture() } else { none }
+}
+
 // Whether this could be a game of that sampler. One that was saved might have been edited by hand.
 pub fn Game.suits(self, sampler: Sampler) -> Bool {
   // The page draws a row for each window, so no two may be the same.
@@ -82,13 +89,13 @@ pub fn Game.suits(self, sampler: Sampler) -> Bool {
   // Nor can a saved game have more tears or hints in hand than a new one.
   claim if result { @torn.size <= sampler.tears and @hints >= 0 }
 
-  flosses = sampler.picture().values()
+  skeins = sampler.skeins()
   @hints >= 0
     and @torn.size <= sampler.tears
     and not @torn.has(sampler.old_tear)
     and not has_repeats(@torn)
     and (@torn + @chart.keys()).all(square => square.is_within(sampler.size()))
-    and crosses_in(@chart).all((_, floss) => flosses.has(floss))
+    and crosses_in(@chart).all((_, floss) => skeins.any(skein => skein.floss == floss))
 }
 
 fn has_repeats(squares: [Square]) -> Bool {
@@ -131,11 +138,29 @@ pub table Honor | label: Str {
 }
 
 pub fn Game.honors(self, sampler: Sampler) -> List<Honor> {
-  wrong = wrong_squares(crosses_in(@chart), sampler.picture(), sampler.size())
-  if not @is_turned or not wrong.is_empty() { return [] }
+  picture = @front(sampler) else return []
+  if not wrong_squares(crosses_in(@chart), picture, sampler.size()).is_empty() { return [] }
   Honor.all.filter(honor => match honor {
     :true_chart => true
     :unaided => @hints == 0
     :sparing => @tears_left(sampler) > 0
   })
+}
+
+// Take two samplers that differ in their pictures, and look the same through the player's windows.
+// Until the frame is turned, all that the page can ask about them has the same answer.
+pub proof fn twins_look_alike(game: Game, one: Sampler, other: Sampler, square: Square) {
+  require not game.is_turned
+  require one.stitcher == other.stitcher, one.old_tear == other.old_tear, one.tears == other.tears
+
+  spec are_twins = one.size() == other.size() and one.evidence(game.torn).fits(other.picture())
+  claim if are_twins {
+    one.evidence(game.torn) == other.evidence(game.torn)
+      and one.skeins() == other.skeins()
+      and game.suits(one) == game.suits(other)
+      and game.can_tear(one, square) == game.can_tear(other, square)
+      and game.tears_left(one) == game.tears_left(other)
+      and game.front(one) == game.front(other)
+      and game.honors(one) == game.honors(other)
+  }
 }

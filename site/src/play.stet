@@ -2,7 +2,7 @@
 import storage
 import extra/undo
 import ./album { Album }
-import ./cloth { Floss, Square }
+import ./cloth { Floss, Picture, Square }
 import ./game { Chart, Game, Mark, crosses_in, wrong_squares }
 import ./samplers { Sampler }
 import ./stroke { Stroke }
@@ -18,7 +18,9 @@ var stroke: Stroke? = none
 pub live album = @saved.value
 pub live sampler = @album.sampler()
 pub live game = @album.game(@sampler)
-pub live picture = @sampler.picture()
+
+// This is empty until the frame is turned, so nothing that's worked out from it can tell.
+pub live picture = @game.front(@sampler) else Picture()
 live torn = @game.torn
 pub live evidence = @sampler.evidence(@torn)
 pub live tags = @evidence.tags()

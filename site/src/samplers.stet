@@ -1,21 +1,23 @@
 // The twelve samplers on the wall, from the easiest to the hardest. Each pattern is written as it
 // looks from the front.
 import ./cloth { Picture, Square }
-import ./evidence { Evidence, observe }
+import ./evidence { Evidence, Skein, observe, skeins_of }
 import ./habits { Stitcher }
 import ./patterns { mirrored, read_pattern }
 
-pub data Sampler {
-  key animal: Text,
-  stitcher: Stitcher,
-  year: Int,
-  verse: (Text, Text),
+pub type Sampler {
+  pub readonly key animal: Text,
+  pub readonly stitcher: Stitcher,
+  pub readonly year: Int,
+  pub readonly verse: (Text, Text),
 
   // The paper has split with age in one place, so there's always something to start from.
-  old_tear: Square,
+  pub readonly old_tear: Square,
 
   // How many more windows the player may tear.
-  tears: Int,
+  pub readonly tears: Int,
+
+  // This is the secret. package.stet says which files may use the methods that read it.
   pattern: Text,
 }
 
@@ -23,6 +25,8 @@ pub fn Sampler.size(self) -> Int { @pattern.lines().size }
 
 // The crosses, placed as they're seen from the back.
 pub fn Sampler.picture(self) -> Picture { mirrored(read_pattern(@pattern), @size()) }
+
+pub fn Sampler.skeins(self) -> List<Skein> { skeins_of(@picture()) }
 
 pub fn Sampler.evidence(self, torn: [Square]) -> Evidence {
   observe(@picture(), @size(), @stitcher, [@old_tear] + torn)

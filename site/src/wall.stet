@@ -54,8 +54,8 @@ view Hanging(sampler: Sampler, number: Int, game: Game) {
     on.click={take_down(sampler)}
   >
     <span class="edge">
-      if game.is_turned {
-        <Miniature picture={mirrored(sampler.picture(), size)} size={size} aria-hidden="true"/>
+      if game.front(sampler) is some(picture) {
+        <Miniature picture={mirrored(picture, size)} size={size} aria-hidden="true"/>
       } else {
         <svg class="paper" viewBox={view_box(size)} aria-hidden="true">
           for window in [sampler.old_tear] + game.torn key window.name() {

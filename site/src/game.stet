@@ -118,6 +118,12 @@ pub fn marked(take chart: Chart, squares: [Square], mark: Mark?) -> Chart {
 }
 
 pub fn crosses_in(chart: Chart) -> Picture {
+  claim every square: Square {
+    every floss: Floss {
+      (result.get(square) == floss) == (chart.get(square) == :cross(floss))
+    }
+  }
+
   var picture = Picture()
   for square, mark in chart {
     if mark is :cross(floss) { picture[square] = floss }
@@ -128,6 +134,10 @@ pub fn crosses_in(chart: Chart) -> Picture {
 
 // The squares where a chart has a cross too many, a cross too few or the wrong color.
 pub fn wrong_squares(charted: Picture, picture: Picture, size: Int) -> List<Square> {
+  claim every square: Square {
+    result.has(square) == (square.is_within(size) and charted.get(square) != picture.get(square))
+  }
+
   all_squares(size).filter(square => charted.get(square) != picture.get(square))
 }
 
@@ -138,6 +148,12 @@ pub table Honor | label: Str {
 }
 
 pub fn Game.honors(self, sampler: Sampler) -> List<Honor> {
+  // A true chart has the picture's crosses, in their colors, and no others.
+  claim result.has(:true_chart)
+    == (@is_turned and is_chart_of(@chart, sampler.picture(), sampler.size()))
+  claim result.has(:unaided) == (result.has(:true_chart) and @hints == 0)
+  claim result.has(:sparing) == (result.has(:true_chart) and @torn.size < sampler.tears)
+
   picture = @front(sampler) else return []
   if not wrong_squares(crosses_in(@chart), picture, sampler.size()).is_empty() { return [] }
   Honor.all.filter(honor => match honor {
@@ -145,6 +161,16 @@ pub fn Game.honors(self, sampler: Sampler) -> List<Honor> {
     :unaided => @hints == 0
     :sparing => @tears_left(sampler) > 0
   })
+}
+
+spec fn is_chart_of(chart: Chart, picture: Picture, size: Int) -> Bool {
+  every square: Square {
+    every floss: Floss {
+      if square.is_within(size) {
+        (picture.get(square) == floss) == (chart.get(square) == :cross(floss))
+      }
+    }
+  }
 }
 
 // Take two samplers that differ in their pictures, and look the same through the player's windows.

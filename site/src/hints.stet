@@ -37,6 +37,7 @@ pub fn forced_hint(evidence: Evidence, charted: Picture) -> Hint {
   }
 
   claim result is :forced(_) | :mistaken(_) | :none_forced
+  claim is_news(result, charted)
 
   deduction = deduce(clues_of(evidence))
   plain_hint(deduction, charted) else searched_hint(Search(evidence, deduction), charted)
@@ -47,6 +48,16 @@ spec fn is_right_about(hint: Hint, picture: Picture) -> Bool {
     :forced(cross) => picture.get(cross.square) == cross.floss
     :mistaken(cross) => picture.get(cross.square) != cross.floss
     else => true
+  }
+}
+
+// Following a hint toggles its cross, so it would do harm if the chart had things the other way.
+spec fn is_news(hint: Hint, charted: Picture) -> Bool {
+  match hint {
+    :forced(cross) => charted.get(cross.square) != cross.floss
+    :mistaken(cross) => charted.get(cross.square) == cross.floss
+    :likely(guess) => charted.get(guess.square) != guess.floss
+    :none_forced | :none_likely => true
   }
 }
 
@@ -74,6 +85,7 @@ fn searched_hint(search: Search, charted: Picture) -> Hint {
     if search.admits(picture) { is_right_about(result, picture) }
   }
 
+  claim is_news(result, charted)
   claim match result {
     :forced(cross) | :mistaken(cross) => cross.clue is none
     else => result == :none_forced
@@ -110,6 +122,17 @@ pub fn likely_hint(evidence: Evidence, charted: Picture) -> Hint {
     evidence.fits(guess.rival) and guess.rival.get(guess.square) != guess.floss
   }
 
+  // Nor is a cross that can't be there ever called likely.
+  claim if result is :likely(guess) {
+    guess.votes * 2 > guess.out_of and any picture: Picture {
+      evidence.agrees_with(picture)
+        and evidence.is_back_of(picture)
+        and picture.get(guess.square) == guess.floss
+    }
+  }
+
+  claim is_news(result, charted)
+
   deduction = deduce(clues_of(evidence))
   search = Search(evidence, deduction)
   var rng = random.new(1)
@@ -128,6 +151,10 @@ pub fn likely_hint(evidence: Evidence, charted: Picture) -> Hint {
 }
 
 fn sample(search: Search, edit rng: random.Rng) -> List<Picture> {
+  claim every picture in result {
+    search.evidence.agrees_with(picture) and search.evidence.is_back_of(picture)
+  }
+
   var pictures = List<Picture>()
   for _ in 0..sample_size {
     if search.find(edit rng) is :found(picture) { pictures.push(picture) }
@@ -138,9 +165,15 @@ fn sample(search: Search, edit rng: random.Rng) -> List<Picture> {
 
 // The crosses that these pictures have and the chart doesn't, with the commonest first.
 fn uncharted_by_votes(pictures: [Picture], charted: Picture) -> List<(Square, Floss)> {
+  claim every cross in result { charted.get(cross.0) != cross.1 }
+
   var votes = Map<(Square, Floss), Int>()
   for picture in pictures {
+    invariant every cross, _ in votes { charted.get(cross.0) != cross.1 }
+
     for square, floss in picture {
+      invariant every cross, _ in votes { charted.get(cross.0) != cross.1 }
+
       if charted.get(square) != floss { votes.get_or_insert((square, floss), 0) += 1 }
     }
   }

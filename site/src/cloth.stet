@@ -69,10 +69,6 @@ pub fn all_squares(size: Int) -> List<Square> {
 
   var squares = List<Square>()
   for row in 0..size {
-    invariant every square: Square {
-      squares.has(square) == (square.is_within(size) and square.row < row)
-    }
-
     for column in 0..size {
       invariant every square: Square {
         squares.has(square)

@@ -112,6 +112,20 @@ pub fn observe(picture: Picture, size: Int, stitcher: Stitcher, windows: [Square
     prove any skein in skeins { skein.floss == strand.floss }
   }
 
+  // What each color's strands pin, all of the strands pin too.
+  prove every floss: Floss {
+    misses_nothing(strands, picture, floss, stitcher, windows)
+      and misses_no_join(strands, picture, floss, stitcher, windows)
+  } by {
+    if skeins.first_where(skein => skein.floss == floss) is some(skein) {
+      own = strands_shown(picture, skein.floss, stitcher, windows)
+      prove every strand in own { strands.has(strand) }
+      more_strands_miss_less(own, strands, picture, floss, stitcher, windows)
+    } else {
+      prove every square: Square { picture.get(square) != floss }
+    }
+  }
+
   Evidence { size, stitcher, skeins, windows, strands }
 }
 

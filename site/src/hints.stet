@@ -172,8 +172,6 @@ fn uncharted_by_votes(pictures: [Picture], charted: Picture) -> List<(Square, Fl
     invariant every cross, _ in votes { charted.get(cross.0) != cross.1 }
 
     for square, floss in picture {
-      invariant every cross, _ in votes { charted.get(cross.0) != cross.1 }
-
       if charted.get(square) != floss { votes.get_or_insert((square, floss), 0) += 1 }
     }
   }

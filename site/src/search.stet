@@ -48,10 +48,6 @@ pub fn Search.find(self, edit rng: Rng) -> Outcome {
   }
 
   var attempt = Attempt { picture: @sure, progress: @threads.map(_ => Progress {}) }
-  prove every picture: Picture {
-    if @admits(picture) { @is_on_track(picture, attempt.progress, 0) }
-  }
-
   if not attempt.fill_from(0, self, edit rng) {
     return if attempt.dead_ends.size >= patience { :gave_up } else { :impossible }
   }
@@ -77,13 +73,6 @@ pub fn Search.find_supposing(self, supposition: Supposition, edit rng: Rng) -> O
     else panic("no thread has that color")
   var narrowed = copy self
   narrowed.threads[thread].insist(position, supposition.is_cross)
-  prove every picture: Picture {
-    if @admits(picture)
-        and (picture.get(supposition.square) == supposition.floss) == supposition.is_cross {
-      narrowed.admits(picture)
-    }
-  }
-
   narrowed.find(edit rng)
 }
 
@@ -115,7 +104,6 @@ fn Attempt.fill_from(edit self, position: Int, search: Search, edit rng: Rng) ->
   choices = @choices(position, search, edit rng)
   for tried, choice in choices {
     invariant @progress == old @progress and @dead_ends.size >= old @dead_ends.size
-    invariant search.are_dead(@dead_ends)
     invariant @dead_ends.size >= patience or every picture: Picture {
       if search.admits(picture) and search.is_on_track(picture, old @progress, position) {
         not choices[..tried].has(search.choice_in(picture, position))

@@ -211,6 +211,18 @@ pub fn sew(picture: Picture, floss: Floss, stitcher: Stitcher) -> List<Stitch> {
     }
   }
 
+  // Every square of this color is one of those crosses.
+  prove every diagonal: Diagonal {
+    if picture.get(diagonal.square) == floss { stitches.any(stitch => covers(stitch, diagonal)) }
+  } by {
+    if crosses.find(diagonal.square) is some(cross) {
+      prove covers(
+        stitches[leg_index(stitcher, crosses.size, cross, diagonal.is_falling)],
+        diagonal,
+      )
+    }
+  }
+
   proof crosses_are_visited(stitches, crosses, picture, floss, stitcher)
   stitches
 }

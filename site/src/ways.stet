@@ -160,17 +160,11 @@ fn Ways.count_endings(edit self) {
 
   @endings = List.filled(@total + 1, List.filled(@places.size + 1, Weight(0.0)))
   for sewn in reverse 0..@total + 1 {
-    invariant identical(self, Ways { ..old self, endings: @endings })
     invariant every picture: Picture {
       if @has_way(picture) { @is_counted(picture, sewn) }
     }
 
     for next in 0..@places.size + 1 {
-      invariant identical(self, Ways { ..old self, endings: @endings })
-      invariant every picture: Picture {
-        if @has_way(picture) { @is_counted(picture, sewn + 1) }
-      }
-
       invariant every picture: Picture {
         every done in 0..next {
           if @has_way(picture)

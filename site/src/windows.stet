@@ -17,7 +17,6 @@ fn offset(window: Square, hole: Hole) -> (Int, Int) {
 pub fn bares(window: Square, hole: Hole) -> Bool {
   claim result == is_within_rim(window, hole)
 
-  proof rim_holds_four_holes(window, hole)
   0 <= hole.x - window.column <= 1 and 0 <= hole.y - window.row <= 1
 }
 

@@ -102,10 +102,19 @@ proof fn seen_joins_pin(
       }
     }
   }
+}
 
-  prove every stitch in stitches {
-    if stitch.side == :back and is_seen(stitch.from.hole, stitch.to.hole, windows) {
-      shown.has(stitch)
-    }
-  }
+proof fn more_strands_miss_less(
+  some_strands: [Stitch],
+  all_strands: [Stitch],
+  picture: Picture,
+  floss: Floss,
+  stitcher: Stitcher,
+  windows: [Square],
+) {
+  require every strand in some_strands { all_strands.has(strand) }
+  require misses_nothing(some_strands, picture, floss, stitcher, windows)
+  require misses_no_join(some_strands, picture, floss, stitcher, windows)
+  claim misses_nothing(all_strands, picture, floss, stitcher, windows)
+  claim misses_no_join(all_strands, picture, floss, stitcher, windows)
 }

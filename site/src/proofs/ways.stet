@@ -111,6 +111,8 @@ proof fn what_fits_is_a_way(
     }
   } by {
     prove sewn_in(squares[progress.next..to], picture, floss) == 0
+
+    // So if their join could be seen, both would be pinned.
     prove are_consecutive(squares[progress.next - 1], squares[to], picture, floss, route)
   }
 }

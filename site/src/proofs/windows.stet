@@ -1,11 +1,6 @@
 // The algebra behind what a window shows.
 part of windows
 
-proof fn rim_holds_four_holes(window: Square, hole: Hole) {
-  claim is_within_rim(window, hole)
-    == (0 <= hole.x - window.column <= 1 and 0 <= hole.y - window.row <= 1)
-}
-
 // A strand is nearest to a window's middle at one of its ends, or where it passes square on.
 proof fn nearest_point_decides(window: Square, from: Hole, to: Hole) {
   spec x = 2 * (from.x - window.column) - 1
@@ -16,7 +11,6 @@ proof fn nearest_point_decides(window: Square, from: Hole, to: Hole) {
     == (is_within_rim(window, from) or is_within_rim(window, to) or passes_square_on(x, y, dx, dy))
 
   prove is_within_rim(window, from) == (x * x + y * y <= radius_squared)
-  prove is_within_rim(window, to) == ((x + dx) * (x + dx) + (y + dy) * (y + dy) <= radius_squared)
   prove every point: Fraction {
     if is_point_within_rim(window, from, to, point) {
       is_within_rim(window, from) or is_within_rim(window, to) or passes_square_on(x, y, dx, dy)
@@ -25,14 +19,13 @@ proof fn nearest_point_decides(window: Square, from: Hole, to: Hole) {
     no_point_is_nearer(x, y, dx, dy, point.part, point.whole)
   }
 
+  // Each of the three cases has a point to show for it.
   if is_within_rim(window, from) {
     prove is_point_within_rim(window, from, to, Fraction { part: 0, whole: 1 })
   } else if is_within_rim(window, to) {
     prove is_point_within_rim(window, from, to, Fraction { part: 1, whole: 1 })
   } else if passes_square_on(x, y, dx, dy) {
     square_on_is_within(x, y, dx, dy)
-    nearest = Fraction { part: -(x * dx + y * dy), whole: dx * dx + dy * dy }
-    prove is_point_within_rim(window, from, to, nearest)
   }
 }
 
@@ -48,10 +41,6 @@ proof fn square_on_is_within(x: Int, y: Int, dx: Int, dy: Int) {
 
   spec whole = dx * dx + dy * dy
   claim reach(x, y, dx, dy, -(x * dx + y * dy), whole) <= radius_squared * whole * whole
-
-  aside = x * dy - y * dx
-  prove reach(x, y, dx, dy, -(x * dx + y * dy), whole) == aside * aside * whole
-  scales(aside * aside, radius_squared * whole, whole)
 }
 
 proof fn no_point_is_nearer(x: Int, y: Int, dx: Int, dy: Int, part: Int, whole: Int) {
@@ -62,6 +51,8 @@ proof fn no_point_is_nearer(x: Int, y: Int, dx: Int, dy: Int, part: Int, whole: 
     or passes_square_on(x, y, dx, dy)
 
   (along, aside, length_squared) = (-(x * dx + y * dy), x * dy - y * dx, dx * dx + dy * dy)
+
+  // The strand heads away from the middle as seen from one end or the other, or else it passes by.
   if along <= 0 {
     heads_away(x, y, dx, dy, part, whole)
   } else if along >= length_squared {
@@ -71,7 +62,6 @@ proof fn no_point_is_nearer(x: Int, y: Int, dx: Int, dy: Int, part: Int, whole: 
     prove reach(x, y, dx, dy, part, whole) * length_squared
       == aside * aside * (whole * whole) + beyond * beyond
     squares_are_positive(beyond)
-    scales(reach(x, y, dx, dy, part, whole), radius_squared * whole * whole, length_squared)
     scales(aside * aside, radius_squared * length_squared, whole * whole)
   }
 }
@@ -81,12 +71,6 @@ proof fn heads_away(x: Int, y: Int, dx: Int, dy: Int, part: Int, whole: Int) {
   require part >= 0, whole > 0, x * dx + y * dy >= 0
   require reach(x, y, dx, dy, part, whole) <= radius_squared * whole * whole
   claim x * x + y * y <= radius_squared
-
-  squares_are_positive(dx * part)
-  squares_are_positive(dy * part)
-  scales(0, part, whole)
-  scales(0, part * whole, x * dx + y * dy)
-  scales(x * x + y * y, radius_squared, whole * whole)
 }
 
 proof fn squares_are_positive(n: Int) { claim n * n >= 0 }

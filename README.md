@@ -4,6 +4,7 @@ A puzzle in which you work out the front of an embroidery from its back. Twelve 
 
     stet run --watch    # serves it at http://127.0.0.1:8080
     stet test           # runs the tests, some of them in Chromium
+    stet prove          # proves the claims
     stet release        # writes the site to site/dist
 
 It's written in Stet, whose pages are experimental. It has been tried only in Chromium.
@@ -20,21 +21,30 @@ You chart the sampler as it's seen from behind, so the front is its mirror image
 
 ## The rules, and how they're kept
 
+A picture *fits* if it has as many crosses of each color as the real one, and sewing it would show the same strands in the windows.
+
 These are proved, for every call that returns:
 
 - Each color is one continuous thread, which changes sides at every hole and never goes straight back through the hole that it came from.
 - Every cross gets both of its diagonals in its own color, once each, and nothing else is on the front.
 - Each hole's number and letter name its cross, in the order of the stitcher's route, and its corner.
-- A "forced" or "ruled out" hint that rests on a tag, a bare hole or a count is right about every picture that the clues are true of. That the clues are read correctly from the thread is only tested.
-- A "likely" hint comes with a rival chart that lacks the cross and looks the same through the windows, so it's never a forced cross in disguise. This holds because the rival is checked on every call, by sewing it. Which strands a window shows is only tested.
-- A tear can't go over the allowance or be spent on a window that's already there, and once the frame is turned, neither tearing nor charting changes the game.
+- The player is given just those strands and knots on the back that come within the rim of a window.
+- A "forced" or "ruled out" hint is right about every picture that fits, the real one included, whether it comes from a tag, a bare hole, a count or the search. So is the count of crosses between two numbers.
+- A "likely" cross is in one picture that fits, and comes with a rival that fits without it. So it's neither impossible nor a forced cross in disguise. This holds because both pictures are checked on every call, by sewing them.
+- No hint offers a cross that's already charted, or rules out one that isn't.
+- A tear can't go over the allowance or be spent on a window that's already there. A saved game is set aside if it has too many tears, or two windows in one place.
+- Once the frame is turned, no tear, mark or hint changes the game. Only "Start over" replaces it.
+- A game earns its first star just when it's turned with a true chart, the second when it also counted no hints, and the third when it also has a tear left.
+- Until the frame is turned, two pictures that look the same from behind give the page the same thread, colors, tears and stars, and neither gives it a front. The hints, the coaching and the back of the frame have nothing else to learn the picture from, since the compiler keeps them from it (see package.stet).
 
-These are only tested:
+The proofs stop at those functions. These are only tested:
 
-- The subtler forced hints, which come from a search that finds no other way to sew the sampler. On small generated samplers, the hints give exactly the crosses shared by all the pictures that fit, as listed by brute force. On a large one the search may give up, and then a forced cross goes unmentioned.
+- That there's a hint for every forced cross. On generated samplers of four and six squares a side, with up to three colors and seven windows, the hints agree exactly with brute force. On the real samplers the search sometimes gives up, and a forced cross may then go unmentioned. In a fixed set of games with scattered tears, each cross that goes unmentioned is shown not to be forced, in all but at most one game in fifty.
+- That a hint's reason is the right one, and that every pinned cross gets a tag.
 - That likely crosses are good bets. At the start of the twelve samplers, at least two in three are right. A hint's odds come from up to 40 trial charts, drawn with a bias toward patches of one color, and aren't exact probabilities.
 - That each sampler has a set of tears that forces every cross and leaves one tear to spare, so all three stars can be earned without guessing at a cross. Finding those tears takes some luck, since they were chosen with the picture in view. Even a player who always tears where the most squares are in doubt is often left guessing, on the hen, the frog and the crab for example.
-- The stars, the saving, and everything that the page draws and says.
+- That the page asks only about the player's own windows, counts the hints that it shows, and doesn't name the animal early. Nothing stops someone from reading the pictures in the page's source.
+- The saving, and everything that the page draws and says.
 
 ## The code
 
@@ -45,6 +55,7 @@ It's all in site/src.
 | cloth, habits, thread | Squares and holes, the stitchers, and sewing |
 | windows, evidence | What shows from behind. Hints are given this, and never the picture |
 | clues, deduction, ways, search, hints | From the thread to what's forced or likely |
+| numbering, backs, proofs/ | What the claims mean by a cross's number and by a picture's back, and the lemmas |
 | patterns, samplers, game, stroke, album | The puzzles, and a player's work on them |
 | wording, coaching, shapes | Sentences and geometry |
 | play, advice, sewing, commands | The page's state |

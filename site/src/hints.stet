@@ -36,6 +36,11 @@ pub fn forced_hint(evidence: Evidence, charted: Picture) -> Hint {
     if evidence.fits(picture) { is_right_about(result, picture) }
   }
 
+  // That doesn't rest on `fits` being strict. A picture only has to agree with what can be seen.
+  claim every picture: Picture {
+    if evidence.agrees_with(picture) { is_right_about(result, picture) }
+  }
+
   claim result is :forced(_) | :mistaken(_) | :none_forced
   claim is_news(result, charted)
 

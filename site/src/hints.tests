@@ -178,3 +178,11 @@ test "careful tears can leave the frog to a guess, and the hints call it one" {
   expect forced.size < frog.picture().size and leaves_out_nothing(evidence, frog.picture(), forced)
   expect likely_hint(evidence, forced) is :likely(_)
 }
+
+// In these, the colors crowd each other late on the route, so a search from its start is slow to
+// see that there's no other way.
+test "a cross is called forced even where that takes a long search" {
+  (number, tears, name) = each((9, "F6", "C9"), (7, "D9 G7 A6", "E6"), (12, "I8 E8 E7", "G10"))
+  evidence = samplers[number - 1].evidence(tears.words().list().map(at))
+  expect follow_forced(evidence).has(at(name))
+}

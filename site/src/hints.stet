@@ -41,6 +41,9 @@ pub fn forced_hint(evidence: Evidence, charted: Picture) -> Hint {
     if evidence.agrees_with(picture) { is_right_about(result, picture) }
   }
 
+  // The player is never left to guess at a cross that's forced, or to keep one that's ruled out.
+  claim if result == :none_forced { could_be_right(charted, evidence) }
+
   claim result is :forced(_) | :mistaken(_) | :none_forced
   claim is_news(result, charted)
 
@@ -53,6 +56,20 @@ spec fn is_right_about(hint: Hint, picture: Picture) -> Bool {
     :forced(cross) => picture.get(cross.square) == cross.floss
     :mistaken(cross) => picture.get(cross.square) != cross.floss
     else => true
+  }
+}
+
+// Whether each cross, taken alone, could be as the chart has it: there if it's charted, and
+// otherwise not.
+spec fn could_be_right(charted: Picture, evidence: Evidence) -> Bool {
+  every square: Square {
+    every floss: Floss {
+      any picture: Picture {
+        evidence.agrees_with(picture)
+          and evidence.is_back_of(picture)
+          and (picture.get(square) == floss) == (charted.get(square) == floss)
+      }
+    }
   }
 }
 

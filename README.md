@@ -30,6 +30,7 @@ These are proved, for every call that returns:
 - Each hole's number and letter name its cross, in the order of the stitcher's route, and its corner.
 - The player is given just those strands and knots on the back that come within the rim of a window.
 - A "forced" or "ruled out" hint is right about every picture that fits, the real one included, whether it comes from a tag, a bare hole, a count or the search. So is the count of crosses between two numbers.
+- "No other forced cross was found" means that there's none: each uncharted cross is missing from some picture that fits, and each charted one is in some picture that fits. Those pictures are checked on every call, by sewing them.
 - A "likely" cross is in one picture that fits, and comes with a rival that fits without it. So it's neither impossible nor a forced cross in disguise. This holds because both pictures are checked on every call, by sewing them.
 - No hint offers a cross that's already charted, or rules out one that isn't.
 - A tear can't go over the allowance or be spent on a window that's already there. A saved game is set aside if it has too many tears, or two windows in one place.
@@ -39,7 +40,7 @@ These are proved, for every call that returns:
 
 The proofs stop at those functions. These are only tested:
 
-- That there's a hint for every forced cross. On generated samplers of four and six squares a side, with up to three colors and seven windows, the hints agree exactly with brute force. On the real samplers the search sometimes gives up, and a forced cross may then go unmentioned. In a fixed set of games with scattered tears, each cross that goes unmentioned is shown not to be forced, in all but at most one game in fifty.
+- That the search comes to an answer. Its work is limited, so that it can't hang the page, and past the limit the hint says that it can't tell. That doesn't happen in a fixed set of real games with scattered tears. On generated samplers of four and six squares a side, with up to three colors and seven windows, the hints agree exactly with brute force.
 - That a hint's reason is the right one, and that every pinned cross gets a tag.
 - That likely crosses are good bets. At the start of the twelve samplers, at least two in three are right. A hint's odds come from up to 40 trial charts, drawn with a bias toward patches of one color, and aren't exact probabilities.
 - That each sampler has a set of tears that forces every cross and leaves one tear to spare, so all three stars can be earned without guessing at a cross. Finding those tears takes some luck, since they were chosen with the picture in view. Even a player who always tears where the most squares are in doubt is often left guessing, on the hen, the frog and the crab for example.

@@ -16,7 +16,14 @@ pub data Certainty { square: Square, floss: Floss, clue: Clue? = none, excluded:
 // `rival` fits the visible thread just as well, and doesn't have this cross.
 pub data Guess { square: Square, floss: Floss, votes: Int, out_of: Int, rival: Picture }
 
-pub type Hint = forced(Certainty) | mistaken(Certainty) | likely(Guess) | none_forced | none_likely
+// A hint is undecided if the search gave up.
+pub type Hint =
+  | forced(Certainty)
+  | mistaken(Certainty)
+  | likely(Guess)
+  | none_forced
+  | none_likely
+  | undecided
 
 // Points out a charted cross that can't be there, or else one that must be and isn't charted.
 pub fn forced_hint(evidence: Evidence, charted: Picture) -> Hint {
@@ -44,7 +51,7 @@ pub fn forced_hint(evidence: Evidence, charted: Picture) -> Hint {
   // The player is never left to guess at a cross that's forced, or to keep one that's ruled out.
   claim if result == :none_forced { could_be_right(charted, evidence) }
 
-  claim result is :forced(_) | :mistaken(_) | :none_forced
+  claim result is :forced(_) | :mistaken(_) | :none_forced | :undecided
   claim is_news(result, charted)
 
   deduction = deduce(clues_of(evidence))
@@ -79,7 +86,7 @@ spec fn is_news(hint: Hint, charted: Picture) -> Bool {
     :forced(cross) => charted.get(cross.square) != cross.floss
     :mistaken(cross) => charted.get(cross.square) == cross.floss
     :likely(guess) => charted.get(guess.square) != guess.floss
-    :none_forced | :none_likely => true
+    :none_forced | :none_likely | :undecided => true
   }
 }
 
@@ -107,39 +114,78 @@ fn searched_hint(search: Search, charted: Picture) -> Hint {
     if search.admits(picture) { is_right_about(result, picture) }
   }
 
+  claim if result == :none_forced { could_be_right(charted, search.evidence) }
   claim is_news(result, charted)
   claim match result {
     :forced(cross) | :mistaken(cross) => cross.clue is none
-    else => result == :none_forced
+    else => result is :none_forced | :undecided
   }
 
   var rng = random.new(1)
-  var pictures = sample(search, edit rng)
+  first = match search.find(edit rng) {
+    :found(picture) => picture
+    :impossible => panic("the sampler's own picture fits")
+    :gave_up => return :undecided
+  }
+
+  var pictures: List<Picture> = [first]
   for square, floss in charted {
+    invariant pictures.has(first) and all_fit(pictures, search.evidence)
+    invariant every done, color in charted {
+      _rest.has(done) or any picture in pictures { picture.get(done) == color }
+    }
+
     if pictures.any(picture => picture.get(square) == floss) { continue }
     match search.find_supposing(Supposition { square, floss, is_cross: true }, edit rng) {
       :found(picture) => pictures.push(picture)
       :impossible => return :mistaken(Certainty { square, floss })
-      :gave_up => continue
+      :gave_up => return :undecided
     }
   }
 
-  for (square, floss) in uncharted_by_votes(pictures, charted) {
+  // A forced cross is in every picture that fits, so it's in the first.
+  for square, floss in first {
+    invariant pictures.has(first) and all_fit(pictures, search.evidence)
+    invariant every done, color in charted {
+      any picture in pictures { picture.get(done) == color }
+    }
+
+    invariant every done, color in first {
+      _rest.has(done)
+        or charted.get(done) == color
+        or any picture in pictures { picture.get(done) != color }
+    }
+
+    if charted.get(square) == floss { continue }
     if pictures.any(picture => picture.get(square) != floss) { continue }
     match search.find_supposing(Supposition { square, floss, is_cross: false }, edit rng) {
       :found(picture) => pictures.push(picture)
       :impossible => return :forced(Certainty { square, floss })
-      :gave_up => continue
+      :gave_up => return :undecided
+    }
+  }
+
+  prove every square: Square {
+    every floss: Floss {
+      any picture in pictures {
+        (picture.get(square) == floss) == (charted.get(square) == floss)
+      }
     }
   }
 
   :none_forced
 }
 
+spec fn all_fit(pictures: [Picture], evidence: Evidence) -> Bool {
+  every picture in pictures {
+    evidence.agrees_with(picture) and evidence.is_back_of(picture)
+  }
+}
+
 // Points out the likeliest cross that isn't charted and isn't forced.
 pub fn likely_hint(evidence: Evidence, charted: Picture) -> Hint {
   // A forced cross is never passed off as a guess, nor a guess as anything more.
-  claim result is :likely(_) | :none_likely
+  claim result is :likely(_) | :none_likely | :undecided
   claim if result is :likely(guess) {
     evidence.fits(guess.rival) and guess.rival.get(guess.square) != guess.floss
   }
@@ -159,13 +205,16 @@ pub fn likely_hint(evidence: Evidence, charted: Picture) -> Hint {
   search = Search(evidence, deduction)
   var rng = random.new(1)
   pictures = sample(search, edit rng)
+  if pictures.is_empty() { return :undecided }
   for (square, floss) in uncharted_by_votes(pictures, charted) {
     votes = pictures.count(picture => picture.get(square) == floss)
     if votes * 2 <= pictures.size { break }
+    prove any picture in pictures { picture.get(square) == floss }
     if deduction.is_sure(square, floss) { continue }
-    outcome = search.find_supposing(Supposition { square, floss, is_cross: false }, edit rng)
-    if outcome is :found(rival) and rival.get(square) != floss {
-      return :likely(Guess { square, floss, votes, out_of: pictures.size, rival })
+    match search.find_supposing(Supposition { square, floss, is_cross: false }, edit rng) {
+      :found(rival) => return :likely(Guess { square, floss, votes, out_of: pictures.size, rival })
+      :impossible => continue
+      :gave_up => return :undecided
     }
   }
 
@@ -173,13 +222,11 @@ pub fn likely_hint(evidence: Evidence, charted: Picture) -> Hint {
 }
 
 fn sample(search: Search, edit rng: random.Rng) -> List<Picture> {
-  claim every picture in result {
-    search.evidence.agrees_with(picture) and search.evidence.is_back_of(picture)
-  }
+  claim all_fit(result, search.evidence)
 
   var pictures = List<Picture>()
   for _ in 0..sample_size {
-    if search.find(edit rng) is :found(picture) { pictures.push(picture) }
+    if search.attempt(edit rng) is :found(picture) { pictures.push(picture) }
   }
 
   pictures

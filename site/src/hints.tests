@@ -138,13 +138,9 @@ fn leaves_out_nothing(evidence: Evidence, picture: Picture, forced: Picture) -> 
   var rng = random.new(2)
   var rivals = sample(search, edit rng)
   for square, floss in picture {
-    if forced.has(square) { continue }
-    for _ in 0..5 {
-      if rivals.any(rival => rival.get(square) != floss) { break }
-      outcome = search.find_supposing(Supposition { square, floss, is_cross: false }, edit rng)
-      expect outcome != :impossible
-      if outcome is :found(rival) { rivals.push(rival) }
-    }
+    if forced.has(square) or rivals.any(rival => rival.get(square) != floss) { continue }
+    supposition = Supposition { square, floss, is_cross: false }
+    if search.find_supposing(supposition, edit rng) is :found(rival) { rivals.push(rival) }
   }
 
   expect rivals.all(rival => evidence.fits(rival))
@@ -153,9 +149,9 @@ fn leaves_out_nothing(evidence: Evidence, picture: Picture, forced: Picture) -> 
   )
 }
 
-test "in real games with any number of tears, the hints seldom miss a forced cross" {
+test "in real games with any number of tears, the hints miss no forced cross" {
   set_time_limit(120s)
-  var games = 0, unsettled = 0
+  var games = 0
   for sampler in samplers {
     for tears in 1..=sampler.tears {
       for _ in 0..3 {
@@ -163,12 +159,12 @@ test "in real games with any number of tears, the hints seldom miss a forced cro
         evidence = sampler.evidence(scattered(sampler.size(), tears, games))
         (picture, forced) = (sampler.picture(), follow_forced(evidence))
         expect forced.all((square, floss) => picture.get(square) == floss)
-        if not leaves_out_nothing(evidence, picture, forced) { unsettled += 1 }
+        expect leaves_out_nothing(evidence, picture, forced)
       }
     }
   }
 
-  expect games >= 150 and unsettled * 50 <= games
+  expect games >= 150
 }
 
 test "careful tears can leave the frog to a guess, and the hints call it one" {
@@ -185,4 +181,12 @@ test "a cross is called forced even where that takes a long search" {
   (number, tears, name) = each((9, "F6", "C9"), (7, "D9 G7 A6", "E6"), (12, "I8 E8 E7", "G10"))
   evidence = samplers[number - 1].evidence(tears.words().list().map(at))
   expect follow_forced(evidence).has(at(name))
+}
+
+test "where the search gives up, the hint says so, and doesn't say that nothing is forced" {
+  set_time_limit(120s)
+
+  // With a cross in every square and no window, a single bare square dooms an attempt.
+  crowded = read_pattern("rgbrgb gbrgbr brgbrg rgbrgb gbrgbr brgbrg")
+  expect forced_hint(observe(crowded, 6, :ada, []), Picture()) == :undecided
 }

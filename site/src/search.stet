@@ -1,5 +1,6 @@
 // A search for whole pictures that fit the evidence. It goes along the route a square at a time,
-// tries the likelier choices first, and backs up where two colors need the same square.
+// tries the likelier choices first, and backs up where two colors need the same square. If it gets
+// stuck, it begins again with a case for each way to settle the square that stopped it.
 import random { Rng }
 import ./cloth { Floss, Picture, Square }
 import ./deduction { Deduction, is_true_of }
@@ -8,16 +9,26 @@ import ./ways { Progress, Ways, Weight, has_cross }
 
 part proofs/search
 
-// A search gives up after this many dead ends, so that a hint never keeps the player waiting.
+// An attempt is stuck after this many dead ends.
 const patience = 3000
+
+// A search gives up after this many attempts, so that a hint can't hang the page.
+const max_attempts = 100
 
 // Each neighbor that has the same color makes a choice this many times as likely.
 const likeness_weight = 2.5
 
 pub type Outcome = found(Picture) | impossible | gave_up
 
+// How one attempt ended. `furthest` is the last position on the route that it came to.
+pub type Ending = found(Picture) | impossible | stuck(furthest: Int)
+
 // Something to suppose about a square, to see whether any picture fits with it.
 pub data Supposition { square: Square, floss: Floss, is_cross: Bool }
+
+pub fn Supposition.holds(self, picture: Picture) -> Bool {
+  (picture.get(@square) == @floss) == @is_cross
+}
 
 pub type Search {
   pub readonly evidence: Evidence,
@@ -41,7 +52,7 @@ pub fn Search.new(evidence: Evidence, deduction: Deduction) -> Search {
 }
 
 // Looks for a picture that fits, by chance, and favors those whose colors lie in patches.
-pub fn Search.find(self, edit rng: Rng) -> Outcome {
+pub fn Search.attempt(self, edit rng: Rng) -> Ending {
   claim if result is :found(picture) { @evidence.fits(picture) }
   claim if result == :impossible {
     every picture: Picture { not @admits(picture) }
@@ -49,23 +60,47 @@ pub fn Search.find(self, edit rng: Rng) -> Outcome {
 
   var attempt = Attempt { picture: @sure, progress: @threads.map(_ => Progress {}) }
   if not attempt.fill_from(0, self, edit rng) {
-    return if attempt.dead_ends.size >= patience { :gave_up } else { :impossible }
+    return if attempt.dead_ends.size >= patience { :stuck(attempt.furthest) } else { :impossible }
   }
 
   if not @evidence.fits(attempt.picture) { panic("the search found a picture that doesn't fit") }
   :found(attempt.picture)
 }
 
-pub fn Search.find_supposing(self, supposition: Supposition, edit rng: Rng) -> Outcome {
+// The same, with as many attempts as it takes, up to the limit.
+pub fn Search.find(self, edit rng: Rng) -> Outcome {
   claim if result is :found(picture) { @evidence.fits(picture) }
+  claim if result == :impossible {
+    every picture: Picture { not @admits(picture) }
+  }
+
+  // The cases take turns, so that a hopeless one can't hold up one that has a picture.
+  var cases: List<Search> = [self]
+  for _ in 0..max_attempts {
+    invariant every case in cases { case.evidence == @evidence }
+    invariant every picture: Picture {
+      if @admits(picture) {
+        any case in cases { case.admits(picture) }
+      }
+    }
+
+    case = cases.remove(0)
+    match case.attempt(edit rng) {
+      :found(picture) => return :found(picture)
+      :impossible => if cases.is_empty() { return :impossible }
+      :stuck(furthest) => cases.append(case.options().map(choice => case.settled(furthest, choice)))
+    }
+  }
+
+  :gave_up
+}
+
+pub fn Search.find_supposing(self, supposition: Supposition, edit rng: Rng) -> Outcome {
+  claim if result is :found(picture) { @evidence.fits(picture) and supposition.holds(picture) }
 
   // Nothing is called impossible if it's so in some picture.
   claim if result == :impossible {
-    every picture: Picture {
-      if @admits(picture) {
-        (picture.get(supposition.square) == supposition.floss) != supposition.is_cross
-      }
-    }
+    every picture: Picture { not (@admits(picture) and supposition.holds(picture)) }
   }
 
   position = @squares.find(supposition.square) else panic("the square is off the cloth")
@@ -73,7 +108,27 @@ pub fn Search.find_supposing(self, supposition: Supposition, edit rng: Rng) -> O
     else panic("no thread has that color")
   var narrowed = copy self
   narrowed.threads[thread].insist(position, supposition.is_cross)
-  narrowed.find(edit rng)
+  outcome = narrowed.find(edit rng)
+  if outcome is :found(picture) and not supposition.holds(picture) {
+    panic("the search didn't keep to what it supposed")
+  }
+
+  outcome
+}
+
+// The threads that might sew a square, with none for leaving it bare.
+fn Search.options(self) -> List<Int?> { [none] + List.filled_by(@threads.size, i => some(i)) }
+
+// The same search, among only the pictures that make this choice at that position.
+fn Search.settled(self, position: Int, choice: Int?) -> Search {
+  claim result.evidence == @evidence
+  claim every picture: Picture {
+    if @admits(picture) and @choice_in(picture, position) == choice { result.admits(picture) }
+  }
+
+  var narrowed = copy self
+  for i, edit ways in narrowed.threads { ways.insist(position, choice == i) }
+  narrowed
 }
 
 // Whether a picture is among those that the search looks through.
@@ -87,6 +142,7 @@ type Attempt {
   picture: Picture,
   progress: List<Progress>,
   dead_ends: Set<(Int, List<Progress>)> = Set(),
+  furthest: Int = 0,
 }
 
 // Fills the squares from this position on. If it can't, it leaves the picture as it was.
@@ -125,6 +181,7 @@ fn Attempt.fill_from(edit self, position: Int, search: Search, edit rng: Rng) ->
   }
 
   @dead_ends.add((position, @progress))
+  @furthest = max(@furthest, position)
   false
 }
 
@@ -140,7 +197,7 @@ fn Attempt.choices(self, position: Int, search: Search, edit rng: Rng) -> List<I
   threads = search.threads
   passing = List.filled_by(threads.size, i => threads[i].weight_past(@progress[i], position))
   var drawn = List<(F64, Int?)>()
-  options = [none] + List.filled_by(threads.size, i => some(i))
+  options = search.options()
   for tried, choice in options {
     invariant every picture: Picture {
       if search.admits(picture)

@@ -51,6 +51,7 @@ pub fn headline(hint: Hint) -> Text {
     :likely(guess) => "Only likely: {guess.square.name()} may be {guess.floss.label}."
     :none_forced => "No other forced cross was found."
     :none_likely => "No guess stands out."
+    :undecided => "This is too tangled to tell."
   }
 }
 
@@ -61,6 +62,7 @@ pub fn reason(hint: Hint, stitcher: Stitcher) -> Text {
     :likely(guess) => why_likely(guess)
     :none_forced => "To go further, tear a window if you have one left, or make a guess."
     :none_likely => "Apart from what's forced, no uncharted cross has better than even odds."
+    :undecided => "Some cross may still be forced. Another window may make it plain."
   }
 }
 

@@ -62,6 +62,17 @@ test "two tabs share one game, and neither can undo the other's work" {
   expect first.is_visible("2 left")
 }
 
+// A tab that's frozen, or in the back/forward cache, isn't told of another tab's saves.
+test "a tab that missed a save doesn't paper over a finished game" {
+  finished = open_tab("/", browser: "other")
+  chart_the_duckling(finished)
+  turn_and_skip(finished)
+  tab = open_tab("/")
+  tab.store(:local, "samplers", finished.stored(:local, "samplers"), is_heard: false)
+  tab.click("A1")
+  expect tab.attribute("Sampler 1", "aria-description") == "the duckling, with 3 stars"
+}
+
 test "a saved game that doesn't suit its sampler is set aside" {
   tab = open_blank_tab()
   tab.store(

@@ -4,9 +4,17 @@ import ./game { Game }
 import ./samplers { Sampler, samplers }
 
 // Samplers are named by their animals, so that they can be put in another order later.
-pub data Album { current: Text = "", games: Map<Text, Game> = Map() }
+pub type Album { current: Text = "", games: Map<Text, Game> = Map() }
 
 pub Album is Json
+
+pub fn Album.new() -> Album { Album {} }
+
+pub fn Album.open(edit self, sampler: Sampler) {
+  claim identical(@games, old @games)
+
+  @current = sampler.animal
+}
 
 pub fn Album.sampler(self) -> Sampler {
   samplers.first_where(sampler => sampler.animal == @current) else samplers[0]
@@ -14,8 +22,22 @@ pub fn Album.sampler(self) -> Sampler {
 
 pub fn Album.game(self, sampler: Sampler) -> Game {
   claim result.suits(sampler) or result == Game()
+  claim if @games.get(sampler.animal) is some(saved) and saved.suits(sampler) { result == saved }
 
   if @games.get(sampler.animal) is some(game) and game.suits(sampler) { game } else { Game() }
+}
+
+// Saves a move, which turned the game that was `shown` into the one that's `played`.
+pub fn Album.save(edit self, sampler: Sampler, shown: Game, played: Game) {
+  // A game that didn't suit its sampler would never be read back.
+  require played.suits(sampler)
+  claim if (old self).game(sampler) == shown { @games.get(sampler.animal) == played }
+
+  // Work that the player hasn't seen, such as another tab's, is never written over.
+  claim if (old self).game(sampler) != shown { identical(self, old self) }
+  claim every name, other in old @games { name == sampler.animal or @games.get(name) == other }
+
+  @games[sampler.animal] = played
 }
 
 // The next sampler that still faces the wall, going round to the start if need be.

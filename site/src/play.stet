@@ -9,7 +9,7 @@ import ./stroke { Stroke }
 
 pub type Tool = tear | pencil(Mark)
 
-live saved = storage.slot("samplers", Album {}, on.outside_change: put_tools_down())
+live saved = storage.slot("samplers", Album(), on.outside_change: put_tools_down())
 var history = undo.History<Chart>.new()
 var is_tearing = false
 var chosen_mark: Mark? = none
@@ -38,10 +38,10 @@ pub live can_undo = @history.can_undo()
 pub live can_redo = @history.can_redo()
 
 fn change_game(change: fn(edit Game)) {
-  animal = @sampler.animal
-  var changed = copy @game
-  change(edit changed)
-  @saved.change(album => album.games[animal] = copy changed)
+  (current, shown) = (copy @sampler, copy @game)
+  var played = copy shown
+  change(edit played)
+  @saved.change(album => album.save(current, shown, played))
 }
 
 // What was in hand, and what could be undone, belonged to a game that's no longer the one shown.
@@ -55,7 +55,7 @@ fn put_tools_down() {
 pub fn open(chosen: Sampler) {
   if chosen == @sampler { return }
   put_tools_down()
-  @saved.change(album => album.current = copy chosen.animal)
+  @saved.change(album => album.open(chosen))
 }
 
 pub fn start_over() {

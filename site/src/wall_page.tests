@@ -73,6 +73,27 @@ test "a tab that missed a save doesn't paper over a finished game" {
   expect tab.attribute("Sampler 1", "aria-description") == "the duckling, with 3 stars"
 }
 
+test "whatever is done in a tab that missed a save, it catches up and changes nothing unseen" {
+  tab = open_tab("/")
+  chart_the_duckling(tab)
+  tab.click("Undo")
+  move = each("enter", "t enter", "f", "ctrl+z", "ctrl+shift+z", "turn", "start over")
+  if move == "turn" { tab.click("Turn the frame") }
+  if move == "start over" { tab.click("Start over") }
+  newer = `{"games":{"duckling":{"torn":[{"column":1,"row":4},{"column":4,"row":4}]}}}`
+  tab.store(:local, "samplers", newer, is_heard: false)
+  match move {
+    "turn" => tab.click("Turn it anyway")
+    "start over" => tab.click("Paper it over")
+    else => for key in move.words() { tab.press_in("A1", key) }
+  }
+
+  expect windows(tab) == 3 and tallies(tab) == ["0/16", "0/3"] and tab.is_disabled("Undo")
+  tab.click("B1")
+  tab.reload()
+  expect windows(tab) == 3 and tallies(tab) == ["1/16", "0/3"]
+}
+
 test "a saved game that doesn't suit its sampler is set aside" {
   tab = open_blank_tab()
   tab.store(

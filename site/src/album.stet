@@ -37,7 +37,7 @@ pub fn Album.save(edit self, sampler: Sampler, shown: Game, played: Game) {
   claim if (old self).game(sampler) != shown { identical(self, old self) }
   claim every name, other in old @games { name == sampler.animal or @games.get(name) == other }
 
-  @games[sampler.animal] = played
+  if @game(sampler) == shown { @games[sampler.animal] = played }
 }
 
 // The next sampler that still faces the wall, going round to the start if need be.

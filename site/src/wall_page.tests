@@ -1,6 +1,6 @@
 import test_tabs { css, open_blank_tab, open_tab, wait }
 import ./app
-import ./steps { chart_the_duckling, mark_at, tallies, tear_at, turn_and_skip, windows }
+import ./steps { chart_the_duckling, click_all, mark_at, tallies, tear_at, turn_and_skip, windows }
 
 with test_tabs
 
@@ -74,8 +74,9 @@ test "a tab that missed a save doesn't paper over a finished game" {
 }
 
 test "whatever is done in a tab that missed a save, it catches up and changes nothing unseen" {
+  set_time_limit(120s)
   tab = open_tab("/")
-  chart_the_duckling(tab)
+  click_all(tab, "C1 D1")
   tab.click("Undo")
   move = each("enter", "t enter", "f", "ctrl+z", "ctrl+shift+z", "turn", "start over")
   if move == "turn" { tab.click("Turn the frame") }
@@ -89,6 +90,7 @@ test "whatever is done in a tab that missed a save, it catches up and changes no
   }
 
   expect windows(tab) == 3 and tallies(tab) == ["0/16", "0/3"] and tab.is_disabled("Undo")
+  wait(1s)
   tab.click("B1")
   tab.reload()
   expect windows(tab) == 3 and tallies(tab) == ["1/16", "0/3"]

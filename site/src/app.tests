@@ -26,6 +26,13 @@ test "a double click tears one window, and an open window takes no tear" {
   expect windows(tab) == 2 and tab.is_visible("2 left") and mark_at(tab, "B4") == "blank"
 }
 
+test "a press that slides to another square doesn't tear the one where it began" {
+  tab = open_tab("/")
+  tab.click("Tear a window")
+  tab.drag("A4", "E5")
+  expect tab.count(css(`#torn-face [transform="translate(50.0 350.0)"]`)) == 0
+}
+
 test "pencils mark squares, and a second click rubs a mark out" {
   tab = open_tab("/")
   click_all(tab, "A1 B1 C1 B1")

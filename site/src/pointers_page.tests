@@ -1,0 +1,45 @@
+// What happens when a pointer wanders, or is used together with a key or another pointer.
+import test_tabs { BrowserTab, css, open_tab }
+import ./app
+import ./steps { windows }
+
+with test_tabs
+
+fn ring(tab: BrowserTab) -> Text? {
+  if tab.count(css(".aim")) == 0 { return none }
+  tab.attribute(css(".aim"), "transform")
+}
+
+fn newest_window(tab: BrowserTab) -> Text? {
+  tab.attribute(css("#torn-face g:last-of-type"), "transform")
+}
+
+test "a press tears only where the ring is when it's let go" {
+  set_time_limit(120s)
+  tab = open_tab("/")
+  tab.click("Tear a window")
+  tab.point_at("A4", 10, 10)
+  tab.pointer_down()
+  (path, is_torn) =
+    each(("A4", true), ("B4", false), ("B4 A4", true), ("off", false), ("off A4", true))
+  for name in path.words() {
+    if name == "off" { tab.point_at("A4", -60, 10) } else { tab.point_at(name, 20, 20) }
+  }
+
+  aimed = ring(tab)
+  tab.pointer_up()
+  expect windows(tab) == if is_torn { 2 } else { 1 }
+  if is_torn { expect newest_window(tab) == aimed }
+  expect tab.attribute("Tear a window", "aria-pressed") == "{not is_torn}"
+}
+
+test "a key tears only where the ring is, and first brings it back from the pointer" {
+  tab = open_tab("/")
+  tab.press_in("A4", "t")
+  tab.hover("E5")
+  expect ring(tab) == "translate(450.0 450.0)"
+  tab.press("enter")
+  expect windows(tab) == 1 and ring(tab) == "translate(50.0 350.0)"
+  tab.press("enter")
+  expect windows(tab) == 2 and newest_window(tab) == "translate(50.0 350.0)"
+}

@@ -71,7 +71,8 @@ view Squares(size: Int) {
     on.pointermove={follow(event, size)}
     on.pointerup={play.finish_stroke()}
     on.pointercancel={play.cancel_stroke()}
-    on.pointerleave={if not event.touch { @cursor = none }}
+    // A finger or a pen leaves as it's lifted, before its click comes.
+    on.pointerleave={if not event.touch and not event.pen { @cursor = none }}
     on.contextmenu.prevent={}
   >
     for square in all_squares(size) key square.name() {
@@ -105,7 +106,11 @@ fn press(event: PointerEvent, square: Square) {
 }
 
 fn follow(event: PointerEvent, size: Int) {
-  if not (0.0 <= event.x < event.width and 0.0 <= event.y < event.height) { return }
+  if not (0.0 <= event.x < event.width and 0.0 <= event.y < event.height) {
+    @cursor = none
+    return
+  }
+
   square = Square {
     column: (event.x / event.width * F64(size)).floor().to_int_clamped(0, size - 1),
     row: (event.y / event.height * F64(size)).floor().to_int_clamped(0, size - 1),
@@ -119,12 +124,21 @@ fn follow(event: PointerEvent, size: Int) {
 // A pointer has made its stroke by now, so only a click that comes from a key makes one here.
 fn click(event: PointerEvent, square: Square) {
   match play.tool {
-    :tear => {
-      play.tear(square)
-      @torn_at = event.time_stamp
-    }
+    :tear => tear(event, square)
     :pencil(mark) if event.click_count == 0 => play.toggle(square, mark)
     else => return
+  }
+}
+
+// A tear can't be taken back, so it's never made while the ring shows somewhere else. The square
+// that was pressed gets the click even if the pointer has slid away, and a key's goes to the focus.
+fn tear(event: PointerEvent, square: Square) {
+  is_from_key = event.click_count == 0
+  if @cursor == square or (is_from_key and @cursor is none) {
+    play.tear(square)
+    @torn_at = event.time_stamp
+  } else if is_from_key {
+    @cursor = square
   }
 }
 

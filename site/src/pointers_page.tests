@@ -1,5 +1,5 @@
 // What happens when a pointer wanders, or is used together with a key or another pointer.
-import test_tabs { BrowserTab, css, open_tab }
+import test_tabs { BrowserTab, css, open_blank_tab, open_tab }
 import ./app
 import ./steps { windows }
 
@@ -41,5 +41,13 @@ test "a key tears only where the ring is, and first brings it back from the poin
   tab.press("enter")
   expect windows(tab) == 1 and ring(tab) == "translate(50.0 350.0)"
   tab.press("enter")
+  expect windows(tab) == 2 and newest_window(tab) == "translate(50.0 350.0)"
+}
+
+test "a tap tears the square that it's on" {
+  tab = open_blank_tab()
+  tab.add_touch_screen()
+  tab.visit("/")
+  for target in ["B2", "Tear a window", "A4"] { tab.tap(target) }
   expect windows(tab) == 2 and newest_window(tab) == "translate(50.0 350.0)"
 }

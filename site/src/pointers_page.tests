@@ -1,7 +1,7 @@
 // What happens when a pointer wanders, or is used together with a key or another pointer.
 import test_tabs { BrowserTab, css, open_blank_tab, open_tab }
 import ./app
-import ./steps { windows }
+import ./steps { mark_at, tallies, windows }
 
 with test_tabs
 
@@ -50,4 +50,16 @@ test "a tap tears the square that it's on" {
   tab.visit("/")
   for target in ["B2", "Tear a window", "A4"] { tab.tap(target) }
   expect windows(tab) == 2 and newest_window(tab) == "translate(50.0 350.0)"
+}
+
+test "a second finger on the paper doesn't take away the stroke that's being drawn" {
+  tab = open_blank_tab()
+  tab.add_touch_screen()
+  tab.visit("/")
+  tab.finger_down("A4", 10, 10)
+  tab.finger_move("D4", 10, 10)
+  tab.finger_down("F1", 10, 10, finger: 2)
+  tab.finger_up(finger: 2)
+  tab.finger_up()
+  expect tallies(tab) == ["4/16", "0/3"] and mark_at(tab, "F1") == "blank"
 }

@@ -63,3 +63,34 @@ test "a second finger on the paper doesn't take away the stroke that's being dra
   tab.finger_up()
   expect tallies(tab) == ["4/16", "0/3"] and mark_at(tab, "F1") == "blank"
 }
+
+test "whatever is done in the middle of a stroke, the stroke is kept" {
+  set_time_limit(120s)
+  tab = open_tab("/")
+  tab.click("F6")
+  tab.point_at("A4", 10, 10)
+  tab.pointer_down()
+  tab.point_at("D4", 10, 10)
+  match each("key", "turn", "another sampler") {
+    "key" => {
+      keys = each(
+        "2",
+        "0",
+        "t",
+        "f",
+        "l",
+        "escape",
+        "up enter enter",
+        "ctrl+z ctrl+shift+z",
+        "ctrl+shift+z",
+      )
+      for key in keys.words() { tab.press(key) }
+    }
+    "turn" => for target in ["Turn the frame", "Turn it anyway"] { tab.press_in(target, "enter") }
+    else => for target in ["Sampler 2", "Sampler 1"] { tab.press_in(target, "enter") }
+  }
+
+  tab.pointer_up()
+  tab.reload()
+  expect tab.count(css(".chip")) == 5
+}

@@ -17,6 +17,9 @@ var cursor: Square? = none
 const settling_time = 400.0
 var torn_at = -settling_time
 
+// The pointer that began the latest stroke.
+var pencil_holder = 0
+
 live stretch: Clue? = if play.floss is some(floss) and @cursor is some(square) {
   stretch_around(play.evidence, play.charted, floss, square)
 } else {
@@ -69,8 +72,8 @@ view Squares(size: Int) {
     style.inset="{100.0 * F64(margin) / F64(full_width(size))}%"
     style.--size={size}
     on.pointermove={follow(event, size)}
-    on.pointerup={play.finish_stroke()}
-    on.pointercancel={play.cancel_stroke()}
+    on.pointerup={if not is_stray(event) { play.finish_stroke() }}
+    on.pointercancel={if not is_stray(event) { play.cancel_stroke() }}
     // A finger or a pen leaves as it's lifted, before its click comes.
     on.pointerleave={if not event.touch and not event.pen { @cursor = none }}
     on.contextmenu.prevent={}
@@ -96,8 +99,13 @@ view Squares(size: Int) {
   </div>
 }
 
+// While one pointer draws, any other is ignored, such as a thumb that brushes the paper.
+fn is_stray(event: PointerEvent) -> Bool { play.is_drawing and event.id != @pencil_holder }
+
 // The second button makes dots, whichever pencil is in hand.
 fn press(event: PointerEvent, square: Square) {
+  if is_stray(event) { return }
+  @pencil_holder = event.id
   @cursor = square
   :pencil(mark) = play.tool else return
   if event.time_stamp - @torn_at < settling_time { return }
@@ -106,6 +114,7 @@ fn press(event: PointerEvent, square: Square) {
 }
 
 fn follow(event: PointerEvent, size: Int) {
+  if is_stray(event) { return }
   if not (0.0 <= event.x < event.width and 0.0 <= event.y < event.height) {
     @cursor = none
     return

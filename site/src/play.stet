@@ -32,6 +32,7 @@ pub live floss: Floss? = if @tool is :pencil(:cross(floss)) { floss } else { non
 
 // The chart as it's shown, which includes a stroke that isn't finished.
 pub live chart = if @stroke is some(stroke) { stroke.applied_to(@game.chart) } else { @game.chart }
+pub live is_drawing = @stroke is not none
 pub live charted = crosses_in(@chart)
 pub live wrong = wrong_squares(@charted, @picture, @evidence.size)
 pub live can_undo = @history.can_undo()
@@ -54,6 +55,7 @@ fn put_tools_down() {
 
 pub fn open(chosen: Sampler) {
   if chosen == @sampler { return }
+  finish_stroke()
   put_tools_down()
   @saved.change(album => album.open(chosen))
 }
@@ -71,7 +73,7 @@ pub fn choose_pencil(chosen: Mark) {
 pub fn put_tear_down() { @is_tearing = false }
 
 pub fn toggle_tearing() {
-  cancel_stroke()
+  finish_stroke()
   @is_tearing = not @is_tearing
 }
 
@@ -82,12 +84,17 @@ pub fn tear(square: Square) {
   @is_tearing = false
 }
 
-pub fn begin_stroke(square: Square, drawn: Mark) { @stroke = Stroke(@game.chart, square, drawn) }
+pub fn begin_stroke(square: Square, drawn: Mark) {
+  finish_stroke()
+  @stroke = Stroke(@game.chart, square, drawn)
+}
 
 pub fn extend_stroke(square: Square) {
   if edit @stroke is some(stroke) { stroke.extend_to(square) }
 }
 
+// This is for a touch that turns out to be a pinch. Anything else that interrupts a stroke finishes
+// it.
 pub fn cancel_stroke() { @stroke = none }
 
 pub fn finish_stroke() {
@@ -105,13 +112,13 @@ pub fn toggle(square: Square, drawn: Mark) {
 }
 
 pub fn undo_stroke() {
-  cancel_stroke()
+  finish_stroke()
   var earlier = copy @game.chart
   if @history.undo(edit earlier) { change_game(game => game.set_chart(earlier)) }
 }
 
 pub fn redo_stroke() {
-  cancel_stroke()
+  finish_stroke()
   var later = copy @game.chart
   if @history.redo(edit later) { change_game(game => game.set_chart(later)) }
 }
@@ -119,6 +126,6 @@ pub fn redo_stroke() {
 pub fn count_hint() { change_game(game => game.count_hint()) }
 
 pub fn turn() {
-  cancel_stroke()
+  finish_stroke()
   change_game(game => game.turn())
 }

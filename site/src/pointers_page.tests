@@ -67,6 +67,9 @@ test "a second finger on the paper doesn't take away the stroke that's being dra
 test "whatever is done in the middle of a stroke, the stroke is kept" {
   set_time_limit(120s)
   tab = open_tab("/")
+
+  // The wall has to be in view, or going to it would scroll the paper under the pointer.
+  tab.resize(1280, 1500)
   tab.click("F6")
   tab.point_at("A4", 10, 10)
   tab.pointer_down()
@@ -93,4 +96,18 @@ test "whatever is done in the middle of a stroke, the stroke is kept" {
   tab.pointer_up()
   tab.reload()
   expect tab.count(css(".chip")) == 5
+}
+
+test "a pinch leaves no mark, and the next tap leaves one" {
+  tab = open_blank_tab()
+  tab.add_touch_screen()
+  tab.visit("/")
+  tab.finger_down("C3", 10, 10)
+  tab.finger_down("D4", 10, 10, finger: 2)
+  tab.finger_move("F6", 10, 10, finger: 2)
+  tab.finger_up(finger: 2)
+  tab.finger_up()
+  expect tab.count(css(".chip")) == 0
+  tab.tap("B2")
+  expect tab.count(css(".chip")) == 1
 }

@@ -95,3 +95,11 @@ test "a hint doesn't outlast starting over" {
   tab.click("Paper it over")
   expect headline(tab).is_empty()
 }
+
+test "the page still counts between two numbers after a hint that found nothing" {
+  tab = open_tab("/")
+  chart_the_tags(tab)
+  tab.click("What's forced?")
+  tab.hover("C4")
+  expect tab.texts(css(".count")) == ["After cross 8: 8 gold crosses, 0 charted"]
+}

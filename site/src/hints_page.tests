@@ -103,3 +103,21 @@ test "the page still counts between two numbers after a hint that found nothing"
   tab.hover("C4")
   expect tab.texts(css(".count")) == ["After cross 8: 8 gold crosses, 0 charted"]
 }
+
+test "a hint keeps the page from counting only if it has lit squares of its own" {
+  set_time_limit(120s)
+  tab = open_tab("/")
+  (marks, question, begins, counts) = each(
+    ("D1 A3", "What's forced?", "Forced", 1),
+    ("D1 A3", "What's likely?", "Only likely", 1),
+    ("D1 A3 C2", "What's forced?", "Ruled out", 1),
+    ("D1 A3 A1", "What's forced?", "Ruled out", 0),
+  )
+  click_all(tab, marks)
+  tab.click(question)
+  expect headline(tab)[0].starts_with(begins)
+  lit = tab.attribute(css(".stretch"), "d")
+  tab.focus("C4")
+  expect tab.count(css(".count")) == counts
+  expect (tab.attribute(css(".stretch"), "d") == lit) == (counts == 0)
+}

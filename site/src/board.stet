@@ -20,17 +20,14 @@ var torn_at = -settling_time
 // The pointer that began the latest stroke.
 var pencil_holder = 0
 
-live stretch: Clue? = if play.floss is some(floss) and @cursor is some(square) {
+// A hint that speaks of lit squares keeps them lit, wherever the cursor is.
+live stretch: Clue? = if advice.stretch.is_empty() and play.floss is some(floss) and @cursor is some(square) {
   stretch_around(play.evidence, play.charted, floss, square)
 } else {
   none
 }
 
-live lit: List<Square> = if @stretch is some(clue) and advice.hint is none {
-  clue.squares
-} else {
-  advice.stretch
-}
+live lit: List<Square> = if @stretch is some(clue) { clue.squares } else { advice.stretch }
 
 pub view Board() {
   live size = play.evidence.size
@@ -55,7 +52,7 @@ pub view Board() {
     }
   </svg>
   <Squares size={@size}/>
-  if @stretch is some(clue) and advice.hint is none {
+  if @stretch is some(clue) {
     <p class="count">{wording.count(clue, play.charted)}</p>
   }
 }

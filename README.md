@@ -37,7 +37,7 @@ These are proved, for every call that returns:
 - A move is saved just when the saved game is the one that the player was shown, and it leaves the other samplers' games alone. So a tab that has fallen behind drops its move and catches up.
 - Once the frame is turned, no tear, mark or hint changes the game. Only "Start over" replaces it.
 - A game earns its first star just when it's turned with a true chart, the second when it also counted no hints, and the third when it also has a tear left.
-- Until the frame is turned, two pictures that look the same from behind give the page the same thread, colors, tears and stars, and neither gives it a front. The hints, the coaching and the back of the frame have nothing else to learn the picture from, since the compiler keeps them from it (see package.stet).
+- Until the frame is turned, two pictures that look the same from behind give the page the same thread, colors, tears and stars, and neither gives it a front, a name or a verse. The hints, the coaching and the back of the frame have nothing else to learn the picture from, since the compiler keeps them from it (see package.stet), unless they go through a saved game's JSON.
 
 The proofs stop at those functions. These are only tested:
 
@@ -45,7 +45,7 @@ The proofs stop at those functions. These are only tested:
 - That a hint's reason is the right one, and that every pinned cross gets a tag.
 - That likely crosses are good bets. At the start of the twelve samplers, at least two in three are right. A hint's odds come from up to 40 trial charts, drawn with a bias toward patches of one color, and aren't exact probabilities.
 - That each sampler has a set of tears that forces every cross and leaves one tear to spare, so all three stars can be earned without guessing at a cross. Finding those tears takes some luck, since they were chosen with the picture in view. Even a player who always tears where the most squares are in doubt is often left guessing, on the hen, the frog and the crab for example.
-- That the page asks only about the player's own windows, counts the hints that it shows, and doesn't name the animal early. Nothing stops someone from reading the pictures in the page's source.
+- That the page asks only about the player's own windows, and counts the hints that it shows. Nothing stops someone from reading the pictures in the page's source.
 - The saving, and everything that the page draws and says.
 
 ## The code

@@ -8,4 +8,9 @@ limits site
   only site/src/game may use site/src/samplers.Sampler.picture
   only site/src/play may use site/src/samplers.Sampler.evidence
 
+  // It gets the animal's name only from Game.caption, and can't turn a copy of a game to peek.
+  only site/src/game may use site/src/samplers.Sampler.caption
+  only site/src/album may use site/src/samplers.Sampler.saved_name
+  only site/src/play may use site/src/game.Game.turn
+
 ui site/

@@ -3,7 +3,6 @@ import json { Json }
 import ./game { Game }
 import ./samplers { Sampler, samplers }
 
-// Samplers are named by their animals, so that they can be put in another order later.
 pub type Album { current: Text = "", games: Map<Text, Game> = Map() }
 
 pub Album is Json
@@ -13,31 +12,35 @@ pub fn Album.new() -> Album { Album {} }
 pub fn Album.open(edit self, sampler: Sampler) {
   claim identical(@games, old @games)
 
-  @current = sampler.animal
+  @current = sampler.saved_name()
 }
 
 pub fn Album.sampler(self) -> Sampler {
-  samplers.first_where(sampler => sampler.animal == @current) else samplers[0]
+  samplers.first_where(sampler => sampler.saved_name() == @current) else samplers[0]
 }
 
 pub fn Album.game(self, sampler: Sampler) -> Game {
   claim result.suits(sampler) or result == Game()
-  claim if @games.get(sampler.animal) is some(saved) and saved.suits(sampler) { result == saved }
+  claim if @games.get(sampler.saved_name()) is some(saved) and saved.suits(sampler) {
+    result == saved
+  }
 
-  if @games.get(sampler.animal) is some(game) and game.suits(sampler) { game } else { Game() }
+  if @games.get(sampler.saved_name()) is some(game) and game.suits(sampler) { game } else { Game() }
 }
 
 // Saves a move, which turned the game that was `shown` into the one that's `played`.
 pub fn Album.save(edit self, sampler: Sampler, shown: Game, played: Game) {
   // A game that didn't suit its sampler would never be read back.
   require played.suits(sampler)
-  claim if (old self).game(sampler) == shown { @games.get(sampler.animal) == played }
+  claim if (old self).game(sampler) == shown { @games.get(sampler.saved_name()) == played }
 
   // Work that the player hasn't seen, such as another tab's, is never written over.
   claim if (old self).game(sampler) != shown { identical(self, old self) }
-  claim every name, other in old @games { name == sampler.animal or @games.get(name) == other }
+  claim every name, other in old @games {
+    name == sampler.saved_name() or @games.get(name) == other
+  }
 
-  if @game(sampler) == shown { @games[sampler.animal] = played }
+  if @game(sampler) == shown { @games[sampler.saved_name()] = played }
 }
 
 // The next sampler that still faces the wall, going round to the start if need be.
@@ -54,7 +57,7 @@ test "the next sampler skips those that are turned, and goes round the end" {
     games: Map.of(["fox", "duckling"], name => (name, turned)),
   }
 
-  expect album.next()?.animal == "cat"
-  for sampler in samplers { album.games[sampler.animal] = turned }
+  expect album.next()?.saved_name() == "cat"
+  for sampler in samplers { album.games[sampler.saved_name()] = turned }
   expect album.next() is none
 }

@@ -27,7 +27,7 @@ view Page() {
           "A little animal is stitched on the hidden side. Can you chart it from the thread on the back?"
         }
       </p>
-      <Frame key={play.sampler.animal}/>
+      <Frame key={play.sampler.year}/>
       <Desk/>
     </main>
     <Wall/>

@@ -21,7 +21,9 @@ var torn_at = -settling_time
 var pencil_holder = 0
 
 // A hint that speaks of lit squares keeps them lit, wherever the cursor is.
-live stretch: Clue? = if advice.stretch.is_empty() and play.floss is some(floss) and @cursor is some(square) {
+live stretch: Clue? = if advice.stretch.is_empty()
+    and play.floss is some(floss)
+    and @cursor is some(square) {
   stretch_around(play.evidence, play.charted, floss, square)
 } else {
   none

@@ -55,9 +55,9 @@ pub view Result() {
   live honors = play.game.honors(play.sampler)
 
   <section class="slip result" aria-label="Result" aria-live="polite">
-    if sewing.is_finished {
-      <h2>"{play.sampler.stitcher.full_name}’s {play.sampler.animal}"</h2>
-      <blockquote>{play.sampler.verse.0} <br/> {play.sampler.verse.1}</blockquote>
+    if sewing.is_finished and play.game.caption(play.sampler) is some(caption) {
+      <h2>"{play.sampler.stitcher.full_name}’s {caption.animal}"</h2>
+      <blockquote>{caption.verse.0} <br/> {caption.verse.1}</blockquote>
       if not play.wrong.is_empty() {
         <p class="slips">
           "Your chart differs in {play.wrong.size.with_noun("square", "squares")}, ringed in red."

@@ -1,7 +1,7 @@
 // One player's work on one sampler: the windows they've torn, and the chart they've made.
 import json { Json }
 import ./cloth { Floss, Picture, Square, all_squares }
-import ./samplers { Sampler }
+import ./samplers { Caption, Sampler }
 
 // A dot is the player's own note that a square has no cross. It counts the same as a blank.
 pub type Mark = cross(Floss) | dot
@@ -74,6 +74,13 @@ pub fn Game.front(self, sampler: Sampler) -> Picture? {
   claim (result is none) == not @is_turned
 
   if @is_turned { sampler.picture() } else { none }
+}
+
+// And its only way to the animal's name and verse.
+pub fn Game.caption(self, sampler: Sampler) -> Caption? {
+  claim (result is none) == not @is_turned
+
+  if @is_turned { sampler.caption() } else { none }
 }
 
 // Whether this could be a game of that sampler. One that was saved might have been edited by hand.
@@ -187,6 +194,7 @@ pub proof fn twins_look_alike(game: Game, one: Sampler, other: Sampler, square: 
       and game.can_tear(one, square) == game.can_tear(other, square)
       and game.tears_left(one) == game.tears_left(other)
       and game.front(one) == game.front(other)
+      and game.caption(one) == game.caption(other)
       and game.honors(one) == game.honors(other)
   }
 }

@@ -6,10 +6,8 @@ import ./habits { Stitcher }
 import ./patterns { mirrored, read_pattern }
 
 pub type Sampler {
-  pub readonly key animal: Text,
   pub readonly stitcher: Stitcher,
-  pub readonly year: Int,
-  pub readonly verse: (Text, Text),
+  pub readonly key year: Int,
 
   // The paper has split with age in one place, so there's always something to start from.
   pub readonly old_tear: Square,
@@ -17,9 +15,18 @@ pub type Sampler {
   // How many more windows the player may tear.
   pub readonly tears: Int,
 
-  // This is the secret. package.stet says which files may use the methods that read it.
+  // These are the secrets. package.stet says which files may use the methods that read them.
+  animal: Text,
+  verse: (Text, Text),
   pattern: Text,
 }
+
+pub data Caption { animal: Text, verse: (Text, Text) }
+
+pub fn Sampler.caption(self) -> Caption { Caption { animal: @animal, verse: @verse } }
+
+// A game is saved under its animal, so that the samplers can be put in another order later.
+pub fn Sampler.saved_name(self) -> Text { @animal }
 
 pub fn Sampler.size(self) -> Int { @pattern.lines().size }
 

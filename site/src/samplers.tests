@@ -32,6 +32,11 @@ test "every pattern is square, and has only letters that stand for colors" {
   }
 }
 
+test "no two samplers share a saved game, or a place on the wall" {
+  expect Set.of(samplers.map(sampler => sampler.saved_name())).size == samplers.size
+  expect Set.of(samplers.map(sampler => sampler.year)).size == samplers.size
+}
+
 test "one careful player's tears leave no sampler to a guess" {
   for sampler in samplers { expect tears_needed(sampler) <= sampler.tears }
 }

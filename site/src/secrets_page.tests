@@ -9,9 +9,9 @@ with test_tabs
 fn names_the_animal(tab: BrowserTab, sampler: Sampler) -> Bool {
   screen = tab.screen()
   letters = screen.lower_ascii().bytes.map(byte => if byte is 'a'..='z' { byte } else { ' ' })
-  letters.words().list().any(word => word == sampler.animal.bytes)
-    or screen.contains(sampler.verse.0)
-    or screen.contains(sampler.verse.1)
+  letters.words().list().any(word => word == sampler.caption().animal.bytes)
+    or screen.contains(sampler.caption().verse.0)
+    or screen.contains(sampler.caption().verse.1)
 }
 
 test "until a frame is turned, the page has only the thread in its windows, and no name" {

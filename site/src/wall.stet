@@ -44,13 +44,13 @@ view Hanging(sampler: Sampler, number: Int, game: Game) {
     class.turned={game.is_turned}
     aria-label="Sampler {number}"
     aria-description={
-      if game.is_turned {
-        "the {sampler.animal}, with {honors.with_noun("star", "stars")}"
+      if game.caption(sampler) is some(caption) {
+        "the {caption.animal}, with {honors.with_noun("star", "stars")}"
       } else {
         "facing the wall"
       }
     }
-    aria-current={if play.sampler.animal == sampler.animal { "true" }}
+    aria-current={if play.sampler == sampler { "true" }}
     on.click={take_down(sampler)}
   >
     <span class="edge">

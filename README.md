@@ -33,7 +33,7 @@ These are proved, for every call that returns:
 - "No other forced cross was found" means that there's none: each uncharted cross is missing from some picture that fits, and each charted one is in some picture that fits. Those pictures are checked on every call, by sewing them.
 - A "likely" cross is in one picture that fits, and comes with a rival that fits without it. So it's neither impossible nor a forced cross in disguise. This holds because both pictures are checked on every call, by sewing them.
 - No hint offers a cross that's already charted, or rules out one that isn't.
-- A tear can't go over the allowance or be spent on a window that's already there. A saved game is set aside if it has too many tears, or two windows in one place.
+- A tear can't go over the allowance or be spent on a window that's already there. Any other tear on the cloth is made. A saved game is ignored, and replaced at the next move, if it has too many tears, or two windows in one place. That never happens to one that was played with the sampler's own squares and colors.
 - A move is saved just when the saved game is the one that the player was shown, and it leaves the other samplers' games alone. So a tab that has fallen behind drops its move and catches up.
 - Once the frame is turned, no tear, mark or hint changes the game. Only "Start over" replaces it.
 - A game earns its first star just when it's turned with a true chart, the second when it also counted no hints, and the third when it also has a tear left.

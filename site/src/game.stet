@@ -48,6 +48,15 @@ pub fn Game.tear(edit self, sampler: Sampler, square: Square) {
   claim @torn.size <= max(old @torn.size, sampler.tears)
   claim if square == sampler.old_tear or (old @torn).has(square) { @torn == old @torn }
 
+  // Every tear that's promised can be made, and it costs no mark.
+  claim if not old @is_turned
+      and (old @torn).size < sampler.tears
+      and square.is_within(sampler.size()) {
+    square == sampler.old_tear or @torn.has(square)
+  }
+
+  claim identical(self, Game { ..old self, torn: @torn })
+
   // A game that didn't suit its sampler would be set aside, and the player's work lost.
   claim if (old self).suits(sampler) { @suits(sampler) }
 
@@ -57,17 +66,23 @@ pub fn Game.tear(edit self, sampler: Sampler, square: Square) {
 pub fn Game.set_chart(edit self, take chart: Chart) {
   // Once the front has been seen, it's too late to improve the chart.
   claim if old @is_turned { identical(self, old self) }
+  claim if not old @is_turned { self == Game { ..old self, chart: old chart } }
 
   if not @is_turned { @chart = chart }
 }
 
 pub fn Game.count_hint(edit self) {
   claim if not old @is_turned { @hints > old @hints }
+  claim identical(self, Game { ..old self, hints: @hints })
 
   if not @is_turned { @hints += 1 }
 }
 
-pub fn Game.turn(edit self) { @is_turned = true }
+pub fn Game.turn(edit self) {
+  claim identical(self, Game { ..old self, is_turned: true })
+
+  @is_turned = true
+}
 
 // The page's only way to the picture.
 pub fn Game.front(self, sampler: Sampler) -> Picture? {
@@ -105,6 +120,21 @@ pub fn Game.suits(self, sampler: Sampler) -> Bool {
     and crosses_in(@chart).all((_, floss) => skeins.any(skein => skein.floss == floss))
 }
 
+// A game that's been played is never set aside: a new one suits its sampler, and every move keeps
+// it so. Game.tear has its own claim for that.
+pub proof fn played_games_suit(before: Game, after: Game, sampler: Sampler) {
+  claim if sampler.tears >= 0 { Game().suits(sampler) }
+  claim if before.suits(sampler)
+      and after.torn == before.torn
+      and after.hints >= before.hints
+      and (every square, mark in after.chart {
+        square.is_within(sampler.size())
+          and (mark == :dot or any skein in sampler.skeins() { mark == :cross(skein.floss) })
+      }) {
+    after.suits(sampler)
+  }
+}
+
 fn has_repeats(squares: [Square]) -> Bool {
   claim result == any later in 0..squares.size { squares[..later].has(squares[later]) }
 
@@ -117,6 +147,10 @@ fn has_repeats(squares: [Square]) -> Bool {
 
 // The chart with this mark put in each of the squares, or with their marks rubbed out.
 pub fn marked(take chart: Chart, squares: [Square], mark: Mark?) -> Chart {
+  claim every square: Square {
+    result.get(square) == if squares.has(square) { mark } else { (old chart).get(square) }
+  }
+
   for square in squares {
     if mark is some(made) { chart[square] = made } else { _ = chart.swap_remove(square) }
   }

@@ -13,6 +13,7 @@ action turn() {
   skip if running
 
   asked_about = copy play.sampler
+  play.finish_stroke()
   if not play.evidence.fits(play.charted) {
     detail = "Your chart isn't finished, or doesn't fit the thread. You can't change it once you've seen the front."
     if not await dialog.confirm(

@@ -93,8 +93,7 @@ pub fn extend_stroke(square: Square) {
   if edit @stroke is some(stroke) { stroke.extend_to(square) }
 }
 
-// This is for a touch that turns out to be a pinch. Anything else that interrupts a stroke finishes
-// it.
+// This is for a touch that turns out to be a pinch. Any other interruption finishes the stroke.
 pub fn cancel_stroke() { @stroke = none }
 
 pub fn finish_stroke() {
@@ -125,7 +124,4 @@ pub fn redo_stroke() {
 
 pub fn count_hint() { change_game(game => game.count_hint()) }
 
-pub fn turn() {
-  finish_stroke()
-  change_game(game => game.turn())
-}
+pub fn turn() { change_game(game => game.turn()) }

@@ -8,6 +8,11 @@ test "a guess gives its odds" {
   expect reason(:likely(guess), :ada).starts_with("It's in 27 of 40 trial charts")
 }
 
+test "a search that gave up doesn't tell the player to guess" {
+  expect headline(:undecided) == "This is too tangled to tell."
+  expect reason(:undecided, :ada).starts_with("Some cross may still be forced.")
+}
+
 test "from a chart that's all one color, the hints can put each step into words" (trial: Trial) {
   set_time_limit(120s)
   evidence = trial.evidence()

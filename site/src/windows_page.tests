@@ -1,9 +1,15 @@
 // These read back the outlines of the windows, to see just where the page shows linen.
+import json
 import test_tabs { BrowserTab, css, open_tab }
 import ./app
-import ./cloth { Hole }
-import ./shapes { Point, point_of }
+import ./album { Album }
+import ./cloth { Hole, Square, all_squares }
+import ./game { Game }
+import ./helpers { scattered }
+import ./samplers { Sampler, samplers }
+import ./shapes { Point, middle_of, point_of }
 import ./steps { tear_at, windows }
+import ./thread { sew }
 
 with test_tabs
 
@@ -63,7 +69,7 @@ test "the whale's gray 2d to 3a just misses a window at G3, and so crosses no li
   (from, to) = (Hole { x: 5, y: 0 }, Hole { x: 6, y: 7 })
   expect not is_drawn(tab, from, to) and not crosses(from, to, linen(tab))
 
-  // Gray 1d to 2a runs close by, and does show.
+  // Gray 1d to 2a does show, in the old tear.
   (near_from, near_to) = (Hole { x: 4, y: 7 }, Hole { x: 6, y: 0 })
   expect is_drawn(tab, near_from, near_to) and crosses(near_from, near_to, linen(tab))
 }
@@ -74,4 +80,86 @@ test "the fox's orange 16b to 17a just misses the old tear, and so crosses no li
   expect tab.count(css(".tag")) == 13
   (from, to) = (Hole { x: 2, y: 7 }, Hole { x: 9, y: 1 })
   expect not is_drawn(tab, from, to) and not crosses(from, to, linen(tab))
+}
+
+// Brings out a sampler with just these tears, as if another tab had made them.
+fn show_torn(tab: BrowserTab, sampler: Sampler, torn: [Square]) {
+  var game = Game(), album = Album()
+  for square in torn { game.tear(sampler, square) }
+  album.open(sampler)
+  album.save(sampler, Game(), game)
+  tab.store(:local, "samplers", json.encode(album))
+  expect windows(tab) == 1 + game.torn.size
+}
+
+test "in real games, every strand that crosses the linen is drawn" {
+  set_time_limit(120s)
+  tab = open_tab("/")
+  var crossings = 0
+  for seed, sampler in samplers {
+    show_torn(tab, sampler, scattered(sampler.size(), sampler.tears, seed))
+    outlines = linen(tab)
+    for skein in sampler.skeins() {
+      for stitch in sew(sampler.picture(), skein.floss, sampler.stitcher) {
+        if stitch.side == :front or not crosses(stitch.from.hole, stitch.to.hole, outlines) {
+          continue
+        }
+
+        expect is_drawn(tab, stitch.from.hole, stitch.to.hole)
+        crossings += 1
+      }
+    }
+  }
+
+  expect crossings > 500
+}
+
+// A window's true rim is half the square root of five squares from its middle.
+const rim = 111.8
+
+// Whether an outline is ragged, and nearly fills a window's rim. The rim is round, so if the
+// corners are within it then so are the sides. A line that's drawn along them needs some `room`.
+fn fills_rim(corners: Outline, window: Square, room: F64 = 0.0) -> Bool {
+  middle = middle_of(window)
+  reaches = corners.map(corner => (corner.x - middle.x).hypot(corner.y - middle.y)).sorted()
+  (least, most) = (reaches[0], reaches[reaches.size - 1])
+  0.85 * rim < least and least + 4.0 < most and most + room < rim
+}
+
+// The fox has every square that any sampler has.
+test "a window in any square shows linen only within its rim, in the frame and on the wall" {
+  set_time_limit(120s)
+  tab = open_tab("/")
+  fox = samplers[11]
+  for torn in all_squares(fox.size()).filter(square => square != fox.old_tear).chunks(fox.tears) {
+    show_torn(tab, fox, torn)
+    outlines = linen(tab)
+    for i, window in [fox.old_tear] + torn {
+      expect fills_rim(outlines[i], window)
+      on_wall = ".hanging[aria-current] .paper path:nth-of-type({i + 1})"
+      expect fills_rim(outline(tab, on_wall, on_wall), window)
+    }
+  }
+}
+
+test "the ring on any square is within the rim, and goes round just the linen that's then shown" {
+  set_time_limit(120s)
+  tab = open_tab("/")
+  fox = samplers[11]
+  for torn in all_squares(fox.size()).filter(square => square != fox.old_tear).chunks(fox.tears) {
+    show_torn(tab, fox, [])
+    tab.press("t")
+    var rings = List<Outline>()
+    for window in torn {
+      tab.focus(window.name())
+      ring = outline(tab, ".aim", ".aim")
+
+      // The ring's line is four wide.
+      expect fills_rim(ring, window, room: 2.0)
+      rings.push(ring)
+    }
+
+    show_torn(tab, fox, torn)
+    expect linen(tab)[1..] == rings
+  }
 }

@@ -19,8 +19,6 @@ It's written in Stet, whose pages are experimental. It has been tried only in Ch
 
 You chart the sampler as it's seen from behind, so the front is its mirror image. Games are saved in the browser. "How to play" lists the keys.
 
-A window's ragged edge is drawn up to 0.15 of a square outside its true rim, so a strand that only grazes that fringe doesn't show.
-
 ## The rules, and how they're kept
 
 A picture *fits* if it has as many crosses of each color as the real one, and sewing it would show the same strands in the windows.
@@ -48,6 +46,7 @@ The proofs stop at those functions. These are only tested:
 - That likely crosses are good bets. At the start of the twelve samplers, at least two in three are right. A hint's odds come from up to 40 trial charts, drawn with a bias toward patches of one color, and aren't exact probabilities.
 - That each sampler has a set of tears that forces every cross and leaves one tear to spare, so all three stars can be earned without guessing at a cross. Finding those tears takes some luck, since they were chosen with the picture in view. Even a player who always tears where the most squares are in doubt is often left guessing, on the hen, the frog and the crab for example.
 - That the page asks only about the player's own windows, and counts the hints that it shows. Nothing stops someone from reading the pictures in the page's source.
+- That linen shows only within a window's true rim, so every strand that crosses it is drawn, and that the ring which aims a tear goes round just that linen. The outlines are read back for every square. The pale torn paper may lie outside the rim.
 - That a tear is made only where its ring is shown, and that a stroke is kept whatever interrupts it, unless the browser cancels the touch or another tab saves.
 - The browser's part in saving, and everything that the page draws and says.
 

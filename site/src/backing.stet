@@ -3,7 +3,7 @@ import ./cloth { Floss, Picture, Square, column_name }
 import ./evidence { Evidence }
 import ./fabric { Linen, Strand }
 import ./shapes {
-  arrows_path, full_width, grid_path, margin, middle_of, ragged_path, strand_path, unit, view_box,
+  Layer, arrows_path, full_width, grid_path, margin, middle_of, ragged_path, strand_path, unit, view_box,
 }
 
 // The ridges of the `favored` color are drawn more boldly than the rest, until they've been read.
@@ -15,8 +15,8 @@ pub view Backing(evidence: Evidence, charted: Picture, favored: Floss?) {
       <feTurbulence type="fractalNoise" baseFrequency="0.012 0.35" numOctaves="3"/>
       <feColorMatrix values="0 0 0 0 0.35  0 0 0 0 0.22  0 0 0 0 0.08  0.3 0 0 0 -0.08"/>
     </filter>
-    <mask id="torn-core"><Holes windows={evidence.windows} size={size} fraying={12.0}/></mask>
-    <mask id="torn-face"><Holes windows={evidence.windows} size={size} fraying={27.0}/></mask>
+    <mask id="torn-core"><Holes windows={evidence.windows} size={size} layer={:core}/></mask>
+    <mask id="torn-face"><Holes windows={evidence.windows} size={size} layer={:face}/></mask>
 
     <Linen size={size}/>
     for i, strand in evidence.strands key i { <Strand strand={strand}/> }
@@ -49,11 +49,11 @@ view Sheet(size: Int, ...rect) {
   <rect x={-margin} y={-margin} width={full_width(size)} height={full_width(size)} .../>
 }
 
-view Holes(windows: [Square], size: Int, fraying: F64) {
+view Holes(windows: [Square], size: Int, layer: Layer) {
   <Sheet size={size} fill="white"/>
   for window in windows key window.name() {
     <g transform="translate({middle_of(window).text()})">
-      <path class="tear" d={ragged_path(window, fraying)}/>
+      <path class="tear" d={ragged_path(window, layer)}/>
     </g>
   }
 }

@@ -19,7 +19,14 @@
   .squares:not(.tearing) button:hover { box-shadow: inset 0 0 0 2px #33281c99 }
 }
 
-.aim { fill: #fffaf052; stroke: #33281c; stroke-width: 4; stroke-dasharray: 12 9 }
+.aim {
+  fill: #fffaf052;
+  stroke: #33281c;
+  stroke-width: 4;
+  stroke-dasharray: 12 9;
+  stroke-linejoin: round;
+}
+
 .stretch { fill: #fffdf5; opacity: 0.3 }
 
 .count {

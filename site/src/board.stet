@@ -48,7 +48,7 @@ pub view Board() {
     if play.tool == :tear and @cursor is some(square) and play.game.can_tear(play.sampler, square) {
       <path
         class="aim"
-        d={ragged_path(square, 12.0)}
+        d={ragged_path(square, :core)}
         transform="translate({middle_of(square).text()})"
       />
     }

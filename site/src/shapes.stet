@@ -75,9 +75,16 @@ pub fn strand_path(strand: Stitch) -> Text {
   "M{from.text()}Q{bend.text()} {to.text()}"
 }
 
-// The ragged edge of a window, around the origin. It's never inside the window's true rim, and
-// `fraying` says how far outside that it may wander.
-pub fn ragged_path(window: Square, fraying: F64) -> Text {
+// The paper tears in two layers. Linen shows through the hole in its pale core, so that edge stays
+// inside the window's true rim, with room for the line of the ring that aims a tear. The brown face
+// tears wider. An edge starts `inset` inside the rim, and wanders out by up to 1.25 times `fraying`.
+pub table Layer | inset: F64 | fraying: F64 {
+  core | 13.5 | 9.0
+  face | 10.0 | 24.0
+}
+
+// The ragged edge of a window in one layer of the paper, around the origin.
+pub fn ragged_path(window: Square, layer: Layer) -> Text {
   corners = 44
   var rng = random.new(window.column * 31 + window.row)
   (first_phase, second_phase) = (rng.float() * tau, rng.float() * tau)
@@ -85,7 +92,7 @@ pub fn ragged_path(window: Square, fraying: F64) -> Text {
     angle = tau * F64(i) / F64(corners)
     swell =
       0.4 + 0.22 * (3.0 * angle + first_phase).sin() + 0.18 * (5.0 * angle + second_phase).sin()
-    reach = windows.radius * F64(unit) + fraying * (swell + 0.45 * rng.float())
+    reach = windows.radius * F64(unit) - layer.inset + layer.fraying * (swell + 0.45 * rng.float())
     Point { x: reach * angle.cos(), y: reach * angle.sin() }.text()
   })
 

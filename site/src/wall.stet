@@ -59,7 +59,7 @@ view Hanging(sampler: Sampler, number: Int, game: Game) {
       } else {
         <svg class="paper" viewBox={view_box(size)} aria-hidden="true">
           for window in [sampler.old_tear] + game.torn key window.name() {
-            <path d={ragged_path(window, 20.0)} transform="translate({middle_of(window).text()})"/>
+            <path d={ragged_path(window, :core)} transform="translate({middle_of(window).text()})"/>
           }
         </svg>
       }

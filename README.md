@@ -19,6 +19,8 @@ It's written in Stet, whose pages are experimental. It has been tried only in Ch
 
 You chart the sampler as it's seen from behind, so the front is its mirror image. Games are saved in the browser. "How to play" lists the keys.
 
+The focus follows the keyboard. Take down a sampler or paper it over by key, and it goes to A1, or to the button that plays the sewing if that sampler is turned. After "Chart it" or "Rub it out" by key, it goes to the square that changed.
+
 ## The rules, and how they're kept
 
 A picture *fits* if it has as many crosses of each color as the real one, and sewing it would show the same strands in the windows.
@@ -48,6 +50,7 @@ The proofs stop at those functions. These are only tested:
 - That the page asks only about the player's own windows, and counts the hints that it shows. Nothing stops someone from reading the pictures in the page's source.
 - That linen shows only within a window's true rim, so every strand that crosses it is drawn, and that the ring which aims a tear goes round just that linen. The outlines are read back for every square. The pale torn paper may lie outside the rim.
 - That a tear is made only where its ring is shown, and that a stroke is kept whatever interrupts it, unless the browser cancels the touch or another tab saves.
+- Where the focus goes, and that the key which moves it marks and tears nothing there, even if it's held.
 - The browser's part in saving, and everything that the page draws and says.
 
 ## The code
@@ -62,7 +65,7 @@ It's all in site/src.
 | numbering, backs, proofs/ | What the claims mean by a cross's number and by a picture's back, and the lemmas |
 | patterns, samplers, game, stroke, album | The puzzles, and a player's work on them |
 | wording, coaching, shapes | Sentences and geometry |
-| play, advice, sewing, commands | The page's state |
+| play, advice, sewing, commands, focus | The page's state |
 | The rest | Views, with their style sheets |
 
 The page uses Stet's look, icons, dialogs, shortcuts and undo. It leaves out extra/zoomable, because a drag on the paper draws and can't also pan, so a phone uses its own pinch zoom. It leaves out widgets/list_keys, which moves along a list and not over a grid, and tooltips and toasts, because advice has to stay in view while you act on it.

@@ -1,6 +1,7 @@
 // The hint that the player last asked for.
 import ./cloth { Picture, Square }
 import ./evidence { Evidence }
+import ./focus
 import ./hints { Hint, forced_hint, likely_hint }
 import ./play
 
@@ -44,10 +45,13 @@ pub fn ask(question: Question) {
 }
 
 // Does what the hint says. Toggling a mistaken cross rubs it out.
-pub fn follow() {
-  match @hint {
-    some(:forced(cross)) | some(:mistaken(cross)) => play.toggle(cross.square, :cross(cross.floss))
-    some(:likely(guess)) => play.toggle(guess.square, :cross(guess.floss))
+pub fn follow(click: PointerEvent) {
+  (square, floss) = match @hint {
+    some(:forced(cross)) | some(:mistaken(cross)) => (cross.square, cross.floss)
+    some(:likely(guess)) => (guess.square, guess.floss)
     else => return
   }
+
+  play.toggle(square, :cross(floss))
+  if focus.is_from_key(click) { focus.go_to(square) }
 }

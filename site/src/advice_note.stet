@@ -37,8 +37,8 @@ view HintText(hint: Hint) {
     <span class="reason">{wording.reason(hint, play.evidence.stitcher)}</span>
     " "
     match hint {
-      :forced(_) | :likely(_) => <button class="link" on.click={advice.follow()}>"Chart it"</button>
-      :mistaken(_) => <button class="link" on.click={advice.follow()}>"Rub it out"</button>
+      :forced(_) | :likely(_) => <button class="link" on.click={advice.follow(event)}>"Chart it"</button>
+      :mistaken(_) => <button class="link" on.click={advice.follow(event)}>"Rub it out"</button>
       :none_forced | :none_likely | :undecided => ""
     }
   </p>

@@ -5,11 +5,12 @@ import ./board { Board }
 import ./commands
 import ./ending { Playback, Preview, Result }
 import ./fabric { Weave }
+import ./focus
 import ./front { Front }
 import ./game { Game }
 import ./guide { Guide }
 import ./play
-import ./samplers { samplers }
+import ./samplers { Sampler, samplers }
 import ./sewing
 import ./stitcher_card { StitcherCard }
 import ./toolbox { Toolbox }
@@ -37,6 +38,7 @@ view Page() {
 
 view Masthead() {
   var shows_guide = false
+  var to_start_over: Sampler? = none
 
   <header class="masthead" id="top">
     <h1>"The Back of the Sampler"</h1>
@@ -48,7 +50,7 @@ view Masthead() {
       class="ghost"
       aria-label="Start over"
       disabled={play.game == Game()}
-      on.click={start_over()}
+      on.click={@to_start_over = play.sampler}
     >
       <Icon name={icons.rotate_ccw}/>
       <span class="wide-only">"Start over"</span>
@@ -59,23 +61,37 @@ view Masthead() {
     </button>
   </header>
   if @shows_guide { <Guide on.close={@shows_guide = false}/> }
+  if @to_start_over is some(sampler) {
+    <StartOver asked_about={sampler} on.close={@to_start_over = none}/>
+  }
 }
 
-action start_over() {
-  skip if running
+// This isn't dialog.confirm, which doesn't say whether it was answered by key.
+view StartOver(asked_about: Sampler, on.close) {
+  fn paper_over(click: PointerEvent) {
+    // Another tab may have taken down a different sampler meanwhile.
+    if play.sampler == asked_about {
+      play.start_over()
+      sewing.finish()
+      if focus.is_from_key(click) { focus.go_to_sampler() }
+    }
 
-  asked_about = copy play.sampler
-  is_sure = await dialog.confirm(
-    "Start this sampler over?",
-    detail: "It gets new paper, and its chart and its stars are lost.",
-    accept: "Paper it over",
-    is_destructive: true,
-  )
+    on.close()
+  }
 
-  // Another tab may have taken down a different sampler meanwhile.
-  if not is_sure or play.sampler != asked_about { return }
-  play.start_over()
-  sewing.finish()
+  <dialog.AlertDialog
+    class="confirm"
+    aria-labelledby="start-over-question"
+    aria-describedby="start-over-detail"
+    on.close={on.close()}
+  >
+    <h2 id="start-over-question">"Start this sampler over?"</h2>
+    <p id="start-over-detail">"It gets new paper, and its chart and its stars are lost."</p>
+    <div class="confirm-buttons">
+      <button on.click={on.close()}>"Cancel"</button>
+      <button class="danger" on.click={paper_over(event)}>"Paper it over"</button>
+    </div>
+  </dialog.AlertDialog>
 }
 
 // The front isn't drawn until the frame is turned, so there's nothing to peek at.

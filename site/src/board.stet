@@ -5,6 +5,7 @@ import ./backing { Backing }
 import ./cloth { Square, all_squares }
 import ./clues { Clue, stretch_around }
 import ./coaching
+import ./focus
 import ./markings { Marks, Tags }
 import ./play
 import ./shapes { full_width, margin, middle_of, ragged_path, squares_path, view_box }
@@ -79,7 +80,7 @@ view Squares(size: Int) {
   >
     for square in all_squares(size) key square.name() {
       <button
-        id="square-{square.name()}"
+        id={focus.square_id(square)}
         class="plain"
         tabindex={if square == @tab_stop { 0 } else { -1 }}
         aria-label={square.name()}
@@ -133,7 +134,7 @@ fn follow(event: PointerEvent, size: Int) {
 fn click(event: PointerEvent, square: Square) {
   match play.tool {
     :tear => tear(event, square)
-    :pencil(mark) if event.click_count == 0 => play.toggle(square, mark)
+    :pencil(mark) if focus.is_from_key(event) => play.toggle(square, mark)
     else => return
   }
 }
@@ -141,7 +142,7 @@ fn click(event: PointerEvent, square: Square) {
 // A tear can't be taken back, so it's never made while the ring shows somewhere else. The square
 // that was pressed gets the click even if the pointer has slid away, and a key's goes to the focus.
 fn tear(event: PointerEvent, square: Square) {
-  is_from_key = event.click_count == 0
+  is_from_key = focus.is_from_key(event)
   if @cursor == square or (is_from_key and @cursor is none) {
     play.tear(square)
     @torn_at = event.time_stamp
@@ -160,5 +161,5 @@ fn step(event: KeyEvent, from: Square, size: Int) {
   }
 
   event.prevent_default()
-  if to.is_within(size) { Window.focus("square-{to.name()}") }
+  if to.is_within(size) { focus.go_to(to) }
 }

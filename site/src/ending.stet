@@ -2,6 +2,7 @@
 import icons { Icon }
 import widgets/dialog
 import ./fabric { Miniature }
+import ./focus
 import ./front { BareBack }
 import ./game { Honor }
 import ./patterns { mirrored }
@@ -74,7 +75,7 @@ pub view Result() {
         }
       </ul>
       if play.album.next() is some(next) {
-        <button class="primary" on.click={wall.take_down(next)}>
+        <button class="primary" on.click={wall.take_down(next, event)}>
           "Take down the next sampler"
         </button>
       } else {
@@ -90,7 +91,7 @@ pub view Result() {
 pub view Playback() {
   <section class="slip playback" aria-label="The needle">
     <div class="controls">
-      <button autofocus on.click={sewing.toggle()}>
+      <button id={focus.play_button_id} autofocus on.click={sewing.toggle()}>
         if sewing.is_running { "Pause" } else if sewing.is_finished { "Sew again" } else { "Go on" }
       </button>
       <input

@@ -1,6 +1,7 @@
 // All the samplers, hung in groups by their stitchers.
 import icons { Icon }
 import ./fabric { Miniature }
+import ./focus
 import ./game { Game }
 import ./habits { Stitcher }
 import ./patterns { mirrored }
@@ -11,10 +12,11 @@ import ./shapes { middle_of, ragged_path, view_box }
 
 pub live turned_count = samplers.count(sampler => play.album.game(sampler).is_turned)
 
-pub fn take_down(sampler: Sampler) {
+pub fn take_down(sampler: Sampler, click: PointerEvent) {
   play.open(sampler)
   sewing.finish()
   Window.scroll_to("top")
+  if focus.is_from_key(click) { focus.go_to_sampler() }
 }
 
 pub fn visit() {
@@ -51,7 +53,7 @@ view Hanging(sampler: Sampler, number: Int, game: Game) {
       }
     }
     aria-current={if play.sampler == sampler { "true" }}
-    on.click={take_down(sampler)}
+    on.click={take_down(sampler, event)}
   >
     <span class="edge">
       if game.front(sampler) is some(picture) {

@@ -1,0 +1,25 @@
+// Where the keyboard goes next. A held key presses only once, even if the focus moves meanwhile
+// (stet doc PAGES.unasked), so it does nothing where it arrives.
+import ./cloth { Square }
+import ./play
+
+pub const play_button_id: HtmlName = "play-sewing"
+
+pub fn square_id(square: Square) -> HtmlName { "square-{square.name()}" }
+
+// Whether a click came from Enter or Space, and not from a pointer.
+pub fn is_from_key(click: PointerEvent) -> Bool { click.click_count == 0 }
+
+pub fn go_to(square: Square) { Window.focus(square_id(square)) }
+
+// Goes to where work begins on the sampler that's out.
+pub fn go_to_sampler() {
+  if play.game.is_turned {
+    Window.focus(play_button_id)
+
+    // The button may have had the focus already, in which case that scrolled nothing.
+    Window.scroll_into_view(play_button_id)
+  } else {
+    go_to(Square { column: 0, row: 0 })
+  }
+}

@@ -1,6 +1,6 @@
 import test_tabs { BrowserTab, css, open_tab }
 import ./app
-import ./steps { click_all, mark_at, tallies, tear_at }
+import ./steps { chart_the_duckling, click_all, mark_at, tallies, tear_at, turn_and_skip }
 
 with test_tabs
 
@@ -77,6 +77,29 @@ test "when nothing more is forced, a likely cross is shown as a guess, with its 
   expect tab.count(css(".rival path")) == 19
   tear_at(tab, "B5")
   expect headline(tab).is_empty() and tab.count(css(".likely")) == 0
+}
+
+test "a player whose chart fits is told so, and isn't told to tear or guess" {
+  tab = open_tab("/")
+  for name in ["B4", "D6"] { tear_at(tab, name) }
+  chart_the_duckling(tab)
+  tab.click("What's forced?")
+  expect headline(tab) == ["No other forced cross was found."]
+  expect reason(tab) == ["Your chart fits all the thread that you can see."]
+  turn_and_skip(tab)
+  expect tab.texts(css(".earned")) == ["Every square right", "Right with a tear to spare"]
+}
+
+test "a player who runs out of forced crosses with some still missing is told to tear or guess" {
+  tab = open_tab("/")
+  tab.click("What's forced?")
+  while tab.is_visible("Chart it") {
+    tab.click("Chart it")
+    tab.click("What's forced?")
+  }
+
+  expect headline(tab) == ["No other forced cross was found."] and tallies(tab) == ["8/16", "2/3"]
+  expect reason(tab) == ["To go further, tear a window if you have one left, or make a guess."]
 }
 
 test "a hint that's asked for with a tear in hand is shown, and tears nothing" {

@@ -51,6 +51,9 @@ pub fn forced_hint(evidence: Evidence, charted: Picture) -> Hint {
   // The player is never left to guess at a cross that's forced, or to keep one that's ruled out.
   claim if result == :none_forced { could_be_right(charted, evidence) }
 
+  // These two send the player to tear a window, which one whose chart fits may have no need of.
+  claim if result is :none_forced | :undecided { not evidence.fits(charted) }
+
   claim result is :forced(_) | :mistaken(_) | :none_forced | :undecided
   claim is_news(result, charted)
 

@@ -1,5 +1,5 @@
 import ./cloth { all_squares }
-import ./helpers { Trial, at }
+import ./helpers { SmallTrial, Trial, all_that_fit, at }
 import ./hints { forced_hint }
 
 test "a guess gives its odds" {
@@ -11,6 +11,21 @@ test "a guess gives its odds" {
 test "a search that gave up doesn't tell the player to guess" {
   expect headline(:undecided) == "This is too tangled to tell."
   expect reason(:undecided, :ada).starts_with("Some cross may still be forced.")
+}
+
+// Most of the pictures that fit aren't the real one, so the hint mustn't call them right.
+test "any chart that fits is said to, and no chart that's a cross short" (trial: SmallTrial) {
+  set_time_limit(120s)
+  evidence = trial.evidence()
+  pictures = all_that_fit(evidence)
+  for picture in pictures[..min(pictures.size, 5)] {
+    hint = forced_hint(evidence, picture)
+    expect headline(hint) == "No other forced cross was found."
+    expect reason(hint, trial.stitcher) == "Your chart fits all the thread that you can see."
+    var short = copy picture
+    _ = short.swap_remove(picture.keys()[0])
+    expect not reason(forced_hint(evidence, short), trial.stitcher).contains("chart fits")
+  }
 }
 
 test "from a chart that's all one color, the hints can put each step into words" (trial: Trial) {

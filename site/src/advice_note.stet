@@ -39,7 +39,7 @@ view HintText(hint: Hint) {
     match hint {
       :forced(_) | :likely(_) => <button class="link" on.click={advice.follow(event)}>"Chart it"</button>
       :mistaken(_) => <button class="link" on.click={advice.follow(event)}>"Rub it out"</button>
-      :none_forced | :none_likely | :undecided => ""
+      :chart_fits | :none_forced | :none_likely | :undecided => ""
     }
   </p>
   if hint is :likely(guess) {
@@ -64,7 +64,7 @@ pub view Pointer(hint: Hint) {
       <Box class="mistaken" square={cross.square} floss={cross.floss} sign=""/>
     </g>
     :likely(guess) => <Box class="likely" square={guess.square} floss={guess.floss} sign="?"/>
-    :none_forced | :none_likely | :undecided => <g/>
+    :chart_fits | :none_forced | :none_likely | :undecided => <g/>
   }
 }
 

@@ -16,11 +16,13 @@ pub data Certainty { square: Square, floss: Floss, clue: Clue? = none, excluded:
 // `rival` fits the visible thread just as well, and doesn't have this cross.
 pub data Guess { square: Square, floss: Floss, votes: Int, out_of: Int, rival: Picture }
 
-// A hint is undecided if the search gave up.
+// When nothing more is forced, the hint is chart_fits if the chart fits the visible thread, and
+// none_forced if it doesn't. A hint is undecided if the search gave up.
 pub type Hint =
   | forced(Certainty)
   | mistaken(Certainty)
   | likely(Guess)
+  | chart_fits
   | none_forced
   | none_likely
   | undecided
@@ -49,14 +51,16 @@ pub fn forced_hint(evidence: Evidence, charted: Picture) -> Hint {
   }
 
   // The player is never left to guess at a cross that's forced, or to keep one that's ruled out.
-  claim if result == :none_forced { could_be_right(charted, evidence) }
+  claim if result is :chart_fits | :none_forced { could_be_right(charted, evidence) }
 
-  // These two send the player to tear a window, which one whose chart fits may have no need of.
-  claim if result is :none_forced | :undecided { not evidence.fits(charted) }
+  // A chart is said to fit just when it does, so its player is never sent to tear or to guess.
+  claim (result == :chart_fits) == evidence.fits(charted)
 
-  claim result is :forced(_) | :mistaken(_) | :none_forced | :undecided
+  claim result is :forced(_) | :mistaken(_) | :chart_fits | :none_forced | :undecided
   claim is_news(result, charted)
 
+  // A chart that fits has every forced cross and none that's ruled out, so it needs no search.
+  if evidence.fits(charted) { return :chart_fits }
   deduction = deduce(clues_of(evidence))
   plain_hint(deduction, charted) else searched_hint(Search(evidence, deduction), charted)
 }
@@ -89,7 +93,7 @@ spec fn is_news(hint: Hint, charted: Picture) -> Bool {
     :forced(cross) => charted.get(cross.square) != cross.floss
     :mistaken(cross) => charted.get(cross.square) == cross.floss
     :likely(guess) => charted.get(guess.square) != guess.floss
-    :none_forced | :none_likely | :undecided => true
+    :chart_fits | :none_forced | :none_likely | :undecided => true
   }
 }
 

@@ -49,7 +49,7 @@ pub fn headline(hint: Hint) -> Text {
     :forced(cross) => "Forced: {cross.square.name()} is {cross.floss.label}."
     :mistaken(cross) => "Ruled out: {cross.square.name()} isn't {cross.floss.label}."
     :likely(guess) => "Only likely: {guess.square.name()} may be {guess.floss.label}."
-    :none_forced => "No other forced cross was found."
+    :chart_fits | :none_forced => "No other forced cross was found."
     :none_likely => "No guess stands out."
     :undecided => "This is too tangled to tell."
   }
@@ -60,6 +60,7 @@ pub fn reason(hint: Hint, stitcher: Stitcher) -> Text {
     :forced(cross) => why_forced(cross, stitcher)
     :mistaken(cross) => why_mistaken(cross)
     :likely(guess) => why_likely(guess)
+    :chart_fits => "Your chart fits all the thread that you can see."
     :none_forced => "To go further, tear a window if you have one left, or make a guess."
     :none_likely => "Apart from what's forced, no uncharted cross has better than even odds."
     :undecided => "Some cross may still be forced. Another window may make it plain."

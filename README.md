@@ -14,7 +14,7 @@ It's written in Stet, whose pages are experimental. It has been tried only in Ch
 - **Read the tags.** `7c` marks hole c of that color's seventh cross, and the stitcher's card says which corner c is. Click or drag with a pencil to chart crosses.
 - **Count.** Crosses are numbered along the stitcher's route, so two numbers say how many lie between them. Point between two charted numbers, and the page does the subtraction.
 - **Tear with care.** Each sampler has one old tear, and allows three to six more. A strand that shows in a window can be followed under the paper to both of its holes. To think again, slide off the square before you let go.
-- **Ask** "What's forced?" or "What's likely?" if you're stuck.
+- **Ask** "What's forced?" or "What's likely?" if you're stuck. Any hint that's shown costs the second star, even one that finds nothing or can't tell. A warning beside the buttons says so until that star is lost.
 - **Turn the frame.** That ends the game. A true chart earns a star, another if you took no hints, and another if you have a tear to spare.
 
 You chart the sampler as it's seen from behind, so the front is its mirror image. Games are saved in the browser. "How to play" lists the keys.

@@ -5,7 +5,15 @@
 .rival { flex: none; width: 5.5rem; outline: 1.5px dashed var(--faded-ink) }
 
 .questions { display: flex; align-items: center; gap: 0.4rem }
-.questions span { margin-inline-end: 0.2rem; color: var(--faded-ink); font-style: italic }
+
+/* Its width doesn't depend on its words, so the buttons stay put when the warning goes. */
+.questions span {
+  flex: 0 1 4.75rem;
+  color: var(--faded-ink);
+  font-size: 0.92rem;
+  font-style: italic;
+  line-height: 1.05;
+}
 
 .questions button {
   flex: 1;

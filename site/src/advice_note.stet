@@ -23,7 +23,7 @@ pub view AdviceNote() {
       }
     </div>
     <div class="questions">
-      <span>"Hints"</span>
+      <span>if play.game.hints == 0 { "A hint costs a star" } else { "Hints" }</span>
       <button class="sure" on.click={advice.ask(:what_is_forced)}>"What's forced?"</button>
       <button class="unsure" on.click={advice.ask(:what_is_likely)}>"What's likely?"</button>
     </div>

@@ -21,6 +21,8 @@ p { margin: 0; line-height: 1.4 }
 details p { margin-bottom: 0.5rem }
 
 .picture { --ply: 18px; border-radius: var(--radius); background: #d3b383 }
+.stars { display: flex; align-items: center; justify-content: center; aspect-ratio: 1 }
+.stars :global(svg) { width: 28%; height: auto; fill: #e8b11a; color: #5a4120 }
 .rule { fill: none; stroke: #4a351866; stroke-width: 3 }
 .ridge { stroke: #2f62a8; stroke-width: 9; stroke-dasharray: 18 14 }
 .box { fill: #fffaf066; stroke: var(--wall); stroke-width: 12 }

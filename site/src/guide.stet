@@ -1,10 +1,11 @@
 // How to play, in a dialog.
+import icons { Icon }
 import widgets/dialog
 import widgets/shortcuts
 import ./cloth { Square }
 import ./commands
 import ./fabric { Yarn }
-import ./game { Mark }
+import ./game { Honor, Mark }
 import ./markings { Chip }
 import ./stitcher_card { CrossDiagram }
 
@@ -37,6 +38,13 @@ pub view Guide(on.close) {
       <p>
         <strong>"Forced isn't the same as likely. "</strong>
         "A forced cross is in every chart that fits the thread you can see. A likely one is a good bet, and may be wrong. Hints know only what you know."
+      </p>
+    </section>
+    <section>
+      <div class="picture stars">for _ in Honor.all { <Icon name={icons.star}/> }</div>
+      <p>
+        <strong>"There are three stars to earn. "</strong>
+        "Turn the frame with every square right, and you earn the first. A right chart also earns the second if you took no hints, and the third if you have a tear to spare. Any hint costs the second star, even one that finds nothing or can't tell."
       </p>
     </section>
     <details>

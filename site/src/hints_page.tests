@@ -111,6 +111,40 @@ test "a hint that's asked for with a tear in hand is shown, and tears nothing" {
   expect tab.is_visible("3 left")
 }
 
+const warning = "A hint costs a star"
+
+test "the warning that a hint costs a star is beside the buttons, until that star is lost" {
+  set_time_limit(120s)
+  tab = open_tab("/")
+  tab.resize(each(1280, 390, 360), 900)
+  expect tab.texts(css(".questions span")) == [warning]
+  (words, button) = (tab.bounding_box(css(".questions span")), tab.bounding_box("What's forced?"))
+  expect 0.0 <= words.x and words.x + words.width <= button.x
+  expect button.y < words.y + words.height / 2.0 < button.y + button.height
+  for part in ["html", ".questions", ".questions span", ".sure", ".unsure"] {
+    expect not tab.overflows_horizontally(css(part))
+  }
+
+  tab.click("What's forced?")
+  expect not tab.is_visible(warning) and tab.bounding_box("What's forced?").x == button.x
+  tab.click("Start over")
+  tab.click("Paper it over")
+  expect tab.is_visible(warning)
+}
+
+test "the warning goes with each sampler's own star, which even a hint that finds nothing costs" {
+  tab = open_tab("/")
+  chart_the_tags(tab)
+  expect tab.is_visible(warning)
+  tab.press("f")
+  expect headline(tab) == ["No other forced cross was found."] and not tab.is_visible(warning)
+  tab.click("Sampler 2")
+  expect tab.is_visible(warning)
+  tab.click("Sampler 1")
+  tab.reload()
+  expect not tab.is_visible(warning)
+}
+
 test "a hint doesn't outlast starting over" {
   tab = open_tab("/")
   tab.click("What's forced?")

@@ -37,3 +37,15 @@ test "the guide opens and closes, and keeps its keys from the game" {
   expect not tab.is_visible("How to read the back of a sampler")
   expect tab.count(css(".forced")) == 0
 }
+
+test "the guide says how each star is earned" {
+  tab = open_tab("/")
+  tab.click("How to play")
+  for words in [
+    "with every square right, and you earn the first",
+    "the second if you took no hints",
+    "the third if you have a tear to spare",
+  ] {
+    expect tab.has_text(css(".guide"), words)
+  }
+}

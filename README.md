@@ -17,7 +17,7 @@ It's written in Stet, whose pages are experimental. It has been tried only in Ch
 - **Ask** "What's forced?" or "What's likely?" if you're stuck. Any hint that's shown costs the second star, even one that finds nothing or can't tell. A warning beside the buttons says so until that star is lost.
 - **Turn the frame.** That ends the game. A true chart earns a star, another if you took no hints, and another if you have a tear to spare.
 
-You chart the sampler as it's seen from behind, so the front is its mirror image. Games are saved in the browser. "How to play" lists the keys.
+You chart the sampler as it's seen from behind, so the front is its mirror image. Games are saved in the browser, but a browser that's killed can lose its last minute of moves. "How to play" lists the keys.
 
 The focus follows the keyboard. Take down a sampler or paper it over by key, and it goes to A1, or to the button that plays the sewing if that sampler is turned. After "Chart it" or "Rub it out" by key, it goes to the square that changed.
 

@@ -33,7 +33,7 @@ These are proved, for every call that returns:
 - The player is given just those strands and knots on the back that come within the rim of a window.
 - A "forced" or "ruled out" hint is right about every picture that fits, the real one included, whether it comes from a tag, a bare hole, a count or the search. So is the count of crosses between two numbers.
 - "No other forced cross was found" means that there's none: each uncharted cross is missing from some picture that fits, and each charted one is in some picture that fits. Those pictures are checked on every call, by sewing them.
-- "What's forced?" says that the chart fits just when it does, and then gives no advice to tear or guess. A chart that fits may still be wrong.
+- "What's forced?" finds that the chart fits just when it does, though such a chart may still be wrong. Its words, which then don't advise a tear or a guess, are only tested.
 - A "likely" cross is in one picture that fits, and comes with a rival that fits without it. So it's neither impossible nor a forced cross in disguise. This holds because both pictures are checked on every call, by sewing them.
 - No hint offers a cross that's already charted, or rules out one that isn't.
 - A tear can't go over the allowance or be spent on a window that's already there. Any other tear on the cloth is made. A saved game is ignored, and replaced at the next move, if it has too many tears, or two windows in one place. That never happens to one that was played with the sampler's own squares and colors.

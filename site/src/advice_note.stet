@@ -23,7 +23,9 @@ pub view AdviceNote() {
       }
     </div>
     <div class="questions">
-      <span>if play.game.hints == 0 { "A hint costs a star" } else { "Hints" }</span>
+      <span>
+        if play.game.hints == 0 { "A hint costs a star" } else { "Hints" }
+      </span>
       <button class="sure" on.click={advice.ask(:what_is_forced)}>"What's forced?"</button>
       <button class="unsure" on.click={advice.ask(:what_is_likely)}>"What's likely?"</button>
     </div>
@@ -37,7 +39,9 @@ view HintText(hint: Hint) {
     <span class="reason">{wording.reason(hint, play.evidence.stitcher)}</span>
     " "
     match hint {
-      :forced(_) | :likely(_) => <button class="link" on.click={advice.follow(event)}>"Chart it"</button>
+      :forced(_) | :likely(_) => <button class="link" on.click={advice.follow(event)}>
+        "Chart it"
+      </button>
       :mistaken(_) => <button class="link" on.click={advice.follow(event)}>"Rub it out"</button>
       :chart_fits | :none_forced | :none_likely | :undecided => ""
     }

@@ -3,7 +3,8 @@ import ./cloth { Floss, Picture, Square, column_name }
 import ./evidence { Evidence }
 import ./fabric { Linen, Strand }
 import ./shapes {
-  Layer, arrows_path, full_width, grid_path, margin, middle_of, ragged_path, strand_path, unit, view_box,
+  Layer, arrows_path, full_width, grid_path, margin, middle_of, ragged_path, strand_path, unit,
+  view_box,
 }
 
 // The ridges of the `favored` color are drawn more boldly than the rest, until they've been read.

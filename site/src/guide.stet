@@ -41,7 +41,9 @@ pub view Guide(on.close) {
       </p>
     </section>
     <section>
-      <div class="picture stars">for _ in Honor.all { <Icon name={icons.star}/> }</div>
+      <div class="picture stars">
+        for _ in Honor.all { <Icon name={icons.star}/> }
+      </div>
       <p>
         <strong>"There are three stars to earn. "</strong>
         "Turn the frame with every square right, and you earn the first. A right chart also earns the second if you took no hints, and the third if you have a tear to spare. Any hint costs the second star, even one that finds nothing or can't tell."

@@ -77,10 +77,10 @@ pub fn strand_path(strand: Stitch) -> Text {
 
 // The paper tears in two layers. Linen shows through the hole in its pale core, so that edge stays
 // inside the window's true rim, with room for the line of the ring that aims a tear. The brown face
-// tears wider. An edge starts `inset` inside the rim, and wanders out by up to 1.25 times `fraying`.
+// tears wider. An edge starts `inset` inside the rim, and wanders out by up to 1.25 of `fraying`.
 pub table Layer | inset: F64 | fraying: F64 {
-  core | 13.5 | 9.0
-  face | 10.0 | 24.0
+  core          | 13.5       | 9.0
+  face          | 10.0       | 24.0
 }
 
 // The ragged edge of a window in one layer of the paper, around the origin.

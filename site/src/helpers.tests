@@ -1,5 +1,7 @@
 import random
 import ./cloth { Floss, Picture, Square, all_squares }
+import ./clues { clues_of }
+import ./deduction { deduce }
 import ./evidence { Evidence, observe, strands_shown }
 import ./habits { Stitcher }
 
@@ -8,6 +10,8 @@ pub fn at(name: Str) -> Square {
   row = name[1..].to_int() else panic("{name} isn't a square")
   Square { column: Int(name[0]) - 65, row: row - 1 }
 }
+
+pub fn squares_at(names: Str) -> List<Square> { names.words().list().map(at) }
 
 pub type Cell = bare | red | blue | green
 pub type Spot = Int where 0 <= it < 36
@@ -58,6 +62,24 @@ pub fn scattered(size: Int, count: Int, seed: Int) -> List<Square> {
   var squares = all_squares(size), rng = random.new(seed)
   rng.shuffle(edit squares)
   squares[..count]
+}
+
+// A sampler of six squares a side, with three colors and from two to seven windows.
+pub fn busy_evidence(seed: Int) -> Evidence {
+  flosses: List<Floss> = [:madder, :madder, :madder, :woad, :woad, :moss, :moss]
+  var picture = Picture()
+  for i, square in scattered(6, flosses.size, seed) { picture[square] = flosses[i] }
+  observe(picture, 6, Stitcher.all[seed % 4], scattered(6, 2 + seed / 4 % 6, seed + 1000))
+}
+
+// Whether the clues leave something in doubt, but not so much that there are millions of pictures.
+pub fn is_worth_listing(evidence: Evidence) -> Bool {
+  deduction = deduce(clues_of(evidence))
+  doubtful = all_squares(evidence.size).count(
+    square => not deduction.crosses.has(square)
+      and evidence.skeins.any(skein => deduction.allows(square, skein.floss))
+  )
+  1 <= doubtful <= 14
 }
 
 // Every picture that fits, found the slow way: by sewing each color in every set of squares.

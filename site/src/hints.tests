@@ -1,7 +1,6 @@
 import ./cloth { all_squares }
 import ./evidence { observe }
-import ./habits { Stitcher }
-import ./helpers { SmallTrial, all_that_fit, at, scattered }
+import ./helpers { SmallTrial, all_that_fit, at, busy_evidence, is_worth_listing, scattered }
 import ./patterns { read_pattern }
 import ./samplers { samplers }
 
@@ -82,24 +81,6 @@ test "a count's hint says which of its squares are taken" {
   evidence = observe(read_pattern("rbrr. ..... ..... ..... .rb.."), 5, :ada, [at("C3")])
   hint = forced_hint(evidence, read_pattern(".b.r. ..... ..... ..... .rb.."))
   expect hint is :forced(cross) and cross.square == at("A1") and cross.excluded == [at("B1")]
-}
-
-// A sampler of six squares a side, with three colors and from two to seven windows.
-fn busy_evidence(seed: Int) -> Evidence {
-  flosses: List<Floss> = [:madder, :madder, :madder, :woad, :woad, :moss, :moss]
-  var picture = Picture()
-  for i, square in scattered(6, flosses.size, seed) { picture[square] = flosses[i] }
-  observe(picture, 6, Stitcher.all[seed % 4], scattered(6, 2 + seed / 4 % 6, seed + 1000))
-}
-
-// Whether the clues leave something in doubt, but not so much that there are millions of pictures.
-fn is_worth_listing(evidence: Evidence) -> Bool {
-  deduction = deduce(clues_of(evidence))
-  doubtful = all_squares(evidence.size).count(
-    square => not deduction.crosses.has(square)
-      and evidence.skeins.any(skein => deduction.allows(square, skein.floss))
-  )
-  1 <= doubtful <= 14
 }
 
 test "with three colors and many windows, the hints still agree with brute force" {

@@ -13,6 +13,7 @@
   --ink: #33281c;
   --faded-ink: #6b5a43;
   --gilt: #e8c877;
+  --doubt: #6d1fb0;
 }
 
 body {

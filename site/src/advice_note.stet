@@ -12,12 +12,17 @@ import ./wording
 pub view AdviceNote() {
   <section class="slip advice" aria-label="Advice">
     <div class="note" role="status">
+      if play.verdict is some(verdict) {
+        <p class="verdict" class.settled={verdict == :only_chart}>{wording.verdict(verdict)}</p>
+      }
       if play.tool == :tear {
         <p>
           "Choose a square to tear open. You'll see its four holes, and any strand that passes by. Paper can't be mended."
         </p>
       } else if advice.hint is some(hint) {
         <HintText hint={hint}/>
+      } else if play.verdict is some(verdict) {
+        <p>{coaching.last_step(verdict)}</p>
       } else {
         <p>{coaching.next_step(play.evidence, play.charted, play.tears_left)}</p>
       }

@@ -1,5 +1,6 @@
 // What to do next, in words that give away nothing that isn't in plain view.
 import ./cloth { Picture }
+import ./doubt { Verdict }
 import ./evidence { Evidence, Pin }
 import ./wording
 
@@ -9,6 +10,18 @@ pub fn worked_example(evidence: Evidence, charted: Picture) -> Pin? {
   evidence.tags().first_where(tag => tag.floss == evidence.skeins[0].floss)
 }
 
+// What to do with a chart that fits.
+pub fn last_step(verdict: Verdict) -> Text {
+  step = match verdict {
+    :only_chart => "Turn the frame when you're ready."
+    :in_doubt(_) => "A window on a square in doubt will tell you more."
+    :too_tangled => "Another window may make it plain."
+  }
+
+  "Your chart fits all the thread that you can see. {step}"
+}
+
+// What to do with one that doesn't.
 pub fn next_step(evidence: Evidence, charted: Picture, tears_left: Int) -> Text {
   if worked_example(evidence, charted) is some(tag) {
     return "{wording.reading(tag, evidence.stitcher)} So chart {tag.square.name()} in {tag.floss.label} to begin."
@@ -17,10 +30,6 @@ pub fn next_step(evidence: Evidence, charted: Picture, tears_left: Int) -> Text 
   waiting = evidence.tags().filter(tag => charted.get(tag.square) != tag.floss)
   if not waiting.is_empty() {
     return "Every tag is on a corner of a cross, and the stitcher's card says which. {waiting.size} left to chart."
-  }
-
-  if evidence.fits(charted) {
-    return "Your chart fits all the thread that you can see. Turn the frame when you're ready."
   }
 
   if evidence.skeins.all(

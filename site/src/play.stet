@@ -1,8 +1,11 @@
 // The sampler that's being worked on, the game so far, and the tool in the player's hand.
 import storage
+import worker
 import extra/undo
 import ./album { Album }
 import ./cloth { Floss, Picture, Square }
+import ./doubt { Verdict, judge }
+import ./evidence { Evidence }
 import ./game { Chart, Game, Mark, crosses_in, wrong_squares }
 import ./samplers { Sampler }
 import ./stroke { Stroke }
@@ -14,6 +17,7 @@ var history = undo.History<Chart>.new()
 var is_tearing = false
 var chosen_mark: Mark? = none
 var stroke: Stroke? = none
+var judged_ahead: (Evidence, Verdict)? = none
 
 pub live album = @saved.value
 pub live sampler = @album.sampler()
@@ -37,6 +41,29 @@ pub live charted = crosses_in(@chart)
 pub live wrong = wrong_squares(@charted, @picture, @evidence.size)
 pub live can_undo = @history.can_undo()
 pub live can_redo = @history.can_redo()
+
+// If a chart fits before the worker has answered, the page judges for itself. So no chart that fits
+// is ever without its verdict, or without the tear that it earns.
+live judged = if @judged_ahead is some((seen, found)) and seen == @evidence {
+  found
+} else {
+  judge(@evidence)
+}
+
+pub live verdict: Verdict? = if not @game.is_turned and @evidence.fits(@charted) {
+  @judged
+} else {
+  none
+}
+
+// Judging can take most of a second, so it's done beforehand, where it can't hold up a stroke.
+task judge_ahead {
+  run while not @game.is_turned
+  restart on @evidence
+
+  seen = copy @evidence
+  @judged_ahead = await worker.run(() => (seen, judge(seen)))
+}
 
 fn change_game(change: fn(edit Game)) {
   (current, shown) = (copy @sampler, copy @game)

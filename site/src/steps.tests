@@ -1,5 +1,11 @@
 // Steps and questions that the page tests share.
-import test_tabs { BrowserTab, css, wait }
+import json
+import test_tabs { BrowserTab, css, open_blank_tab, wait }
+import ./album { Album }
+import ./cloth { Picture }
+import ./game { Game, Mark }
+import ./helpers { squares_at }
+import ./samplers { Sampler }
 
 pub fn click_all(tab: BrowserTab, names: Str) {
   for name in names.words() { tab.click(name) }
@@ -19,12 +25,27 @@ pub fn mark_at(tab: BrowserTab, name: Str) -> Text {
   (tab.attribute(name, "aria-description") else "").cut(';').0
 }
 
-// Charts the duckling as it looks from behind.
-pub fn chart_the_duckling(tab: BrowserTab) {
+pub fn verdict(tab: BrowserTab) -> List<Text> { tab.texts(css(".verdict")) }
+
+// Opens the page on a saved game with these tears and crosses.
+pub fn open_game(sampler: Sampler, torn: Str, charted: Picture) -> BrowserTab {
+  var game = Game(), album = Album()
+  for square in squares_at(torn) { game.tear(sampler, square) }
+  game.set_chart(Map.of(charted.map((square, floss) => (square, Mark.cross(floss))), it => it))
+  album.open(sampler)
+  album.save(sampler, Game(), game)
+  tab = open_blank_tab()
+  tab.store(:local, "samplers", json.encode(album))
+  tab.visit("/")
+  tab
+}
+
+// Charts the duckling as it looks from behind. With its last foot on E6, it's the lame duckling.
+pub fn chart_the_duckling(tab: BrowserTab, foot: Str = "D6") {
   tab.click("Pencil for gold")
   click_all(tab, "D1 E1 D2 E2 A3 D3 E3 A4 B4 C4 D4 E4 B5 C5 D5 E5")
   tab.click("Pencil for orange")
-  click_all(tab, "F2 C6 D6")
+  click_all(tab, "F2 C6 {foot}")
 }
 
 pub fn turn_and_skip(tab: BrowserTab) {

@@ -1,6 +1,7 @@
 // The sentences that the page builds from what it knows.
 import ./cloth { Corner, Floss, Picture, Square }
 import ./clues { Clue, Stretch }
+import ./doubt { Verdict }
 import ./evidence { Pin }
 import ./game { Chart }
 import ./habits { Stitcher, corner_of }
@@ -42,6 +43,14 @@ pub fn square(place: Square, chart: Chart, tags: [Pin]) -> Text {
       .map(tag => "; {tag.floss.label} {tag.pass.name()} at {corner.label}")
   )
   mark + at_corners.join("")
+}
+
+pub fn verdict(found: Verdict) -> Text {
+  match found {
+    :only_chart => "Only your chart fits."
+    :in_doubt(squares) => "Another chart fits too, and {squares.size} squares are in doubt."
+    :too_tangled => "This is too tangled to tell whether another chart fits."
+  }
 }
 
 pub fn headline(hint: Hint) -> Text {

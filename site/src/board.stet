@@ -6,7 +6,7 @@ import ./cloth { Square, all_squares }
 import ./clues { Clue, stretch_around }
 import ./coaching
 import ./focus
-import ./markings { Marks, Tags }
+import ./markings { Doubts, Marks, Tags }
 import ./play
 import ./shapes { full_width, margin, middle_of, ragged_path, squares_path, view_box }
 import ./wording
@@ -38,6 +38,7 @@ pub view Board() {
   <Backing evidence={play.evidence} charted={play.charted} favored={play.floss}/>
   <svg class="layer" viewBox={view_box(@size)} aria-hidden="true">
     <path class="stretch" d={squares_path(@lit)}/>
+    <Doubts squares={play.doubtful}/>
     <Marks chart={play.chart} tags={play.tags}/>
     if advice.hint is some(hint) {
       <Pointer hint={hint}/>
@@ -84,7 +85,7 @@ view Squares(size: Int) {
         class="plain"
         tabindex={if square == @tab_stop { 0 } else { -1 }}
         aria-label={square.name()}
-        aria-description={wording.square(square, play.chart, play.tags)}
+        aria-description={wording.square(square, play.chart, play.tags, play.doubtful)}
         on.pointerdown={press(event, square)}
         // With this, the button goes on hearing a pointer that's dragged off the board.
         on.pointermove={}

@@ -14,7 +14,7 @@ pub fn worked_example(evidence: Evidence, charted: Picture) -> Pin? {
 pub fn last_step(verdict: Verdict) -> Text {
   step = match verdict {
     :only_chart => "Turn the frame when you're ready."
-    :in_doubt(_) => "A window on a square in doubt will tell you more."
+    :in_doubt(_) => "The squares in doubt are outlined, and a window on one will tell you more."
     :too_tangled => "Another window may make it plain."
   }
 

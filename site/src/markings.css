@@ -3,6 +3,10 @@
 .chip path { stroke-width: 5; stroke-linecap: round }
 .dot { fill: #4a3518; opacity: 0.75 }
 
+.doubt { fill: none }
+.doubt .halo { stroke: #fffaf0; stroke-width: 13 }
+.doubt .line { stroke: var(--doubt); stroke-width: 7 }
+
 @keyframes press {
   from { scale: 0.6 }
 }

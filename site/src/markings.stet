@@ -1,4 +1,4 @@
-// What's written on the paper: the player's marks, and the numbers of the holes.
+// What's written on the paper: the player's marks, the squares in doubt and the holes' numbers.
 import ./cloth { Hole, Picture, Square }
 import ./evidence { Pin }
 import ./game { Chart, Mark }
@@ -26,6 +26,19 @@ pub view Chip(square: Square, mark: Mark, number: Int?) {
       :dot => <circle class="dot" r="7"/>
     }
   </g>
+}
+
+// An outline runs outside a square's cross and inside a hint's box, so all three can be seen. Its
+// corners are cut off, well clear of the holes.
+const doubt_outline = "M-18 -38h36l20 20v36l-20 20h-36l-20 -20v-36z"
+
+pub view Doubts(squares: [Square]) {
+  for square in squares key square.name() {
+    <g class="doubt" transform="translate({middle_of(square).text()})">
+      <path class="halo" d={doubt_outline}/>
+      <path class="line" d={doubt_outline}/>
+    </g>
+  }
 }
 
 // The numbers of the holes whose crosses are still to be charted.

@@ -56,6 +56,8 @@ pub live verdict: Verdict? = if not @game.is_turned and @evidence.fits(@charted)
   none
 }
 
+pub live doubtful: List<Square> = if @verdict is some(:in_doubt(squares)) { squares } else { [] }
+
 // Judging can take most of a second, so it's done beforehand, where it can't hold up a stroke.
 task judge_ahead {
   run while not @game.is_turned

@@ -2,10 +2,11 @@
 import json
 import test_tabs { BrowserTab, css, open_blank_tab, wait }
 import ./album { Album }
-import ./cloth { Picture }
+import ./cloth { Picture, all_squares }
 import ./game { Game, Mark }
 import ./helpers { squares_at }
 import ./samplers { Sampler }
+import ./shapes { middle_of }
 
 pub fn click_all(tab: BrowserTab, names: Str) {
   for name in names.words() { tab.click(name) }
@@ -26,6 +27,18 @@ pub fn mark_at(tab: BrowserTab, name: Str) -> Text {
 }
 
 pub fn verdict(tab: BrowserTab) -> List<Text> { tab.texts(css(".verdict")) }
+
+// The names of the outlined squares, which have to be the ones that a screen reader says are in
+// doubt.
+pub fn outlined(tab: BrowserTab, size: Int = 6) -> Text {
+  names = all_squares(size)
+    .filter(square => tab.count(css(".doubt[transform=\"translate({middle_of(square).text()})\"]")) == 1)
+    .map(square => square.name())
+  spoken = `[aria-description*="; in doubt"]`
+  expect tab.count(css(".doubt")) == names.size and tab.count(css(spoken)) == names.size
+  for name in names { expect tab.count(css("#square-{name}{spoken}")) == 1 }
+  names.join(" ")
+}
 
 // Opens the page on a saved game with these tears and crosses.
 pub fn open_game(sampler: Sampler, torn: Str, charted: Picture) -> BrowserTab {

@@ -29,8 +29,8 @@ pub fn count(clue: Clue, charted: Picture) -> Text {
   "{span(stretch)}: {crosses(clue.count, clue.floss)}{ending}"
 }
 
-// What a screen reader says of a square: its mark, and the tags at its corners.
-pub fn square(place: Square, chart: Chart, tags: [Pin]) -> Text {
+// What a screen reader says of a square: its mark, any doubt, and the tags at its corners.
+pub fn square(place: Square, chart: Chart, tags: [Pin], doubtful: [Square]) -> Text {
   mark = match chart.get(place) {
     some(:cross(floss)) => "{floss.label} cross"
     some(:dot) => "dot"
@@ -42,7 +42,8 @@ pub fn square(place: Square, chart: Chart, tags: [Pin]) -> Text {
       .filter(tag => tag.pass.hole == place.hole(corner))
       .map(tag => "; {tag.floss.label} {tag.pass.name()} at {corner.label}")
   )
-  mark + at_corners.join("")
+  doubt = if doubtful.has(place) { "; in doubt" } else { "" }
+  mark + doubt + at_corners.join("")
 }
 
 pub fn verdict(found: Verdict) -> Text {

@@ -14,7 +14,7 @@ It's written in Stet, whose pages are experimental. It has been tried only in Ch
 - **Read the tags.** `7c` marks hole c of that color's seventh cross, and the stitcher's card says which corner c is. Click or drag with a pencil to chart crosses.
 - **Count.** Crosses are numbered along the stitcher's route, so two numbers say how many lie between them. Point between two charted numbers, and the page does the subtraction.
 - **Tear with care.** Each sampler has one old tear, and allows three to six more. A strand that shows in a window can be followed under the paper to both of its holes. To think again, slide off the square before you let go.
-- **Read the verdict.** Whenever your chart fits all the thread that you can see, the page says that only your chart fits, or that another fits too and how many squares are in doubt. A square is in doubt if two pictures that fit differ there, by a cross or by its color. Those squares are outlined, and a screen reader says "in doubt" of each. A verdict isn't a hint and costs no star. It never shows the other chart, and a chart that doesn't fit gets none.
+- **Read the verdict.** Whenever your chart fits all the thread that you can see, the page says that only your chart fits, or that another fits too and how many squares are in doubt. A square is in doubt if two pictures that fit differ there, by a cross or by its color. Those squares are outlined, and a screen reader says "in doubt" of each. A verdict isn't a hint and costs no star. A chart that doesn't fit gets none. The other chart is never shown, so while yours fits, it's the one that "What's likely?" shows beside its guess.
 - **Earn a tear.** Once your tears are spent, a chart that fits with squares in doubt earns one more, which can be made only on a square in doubt. It can't be saved up: if the chart stops fitting, it's withdrawn and the pencil comes back to hand. Once made, it's a window like any other, and you can earn the next, with no limit. So with no tears left, the advice is to finish any chart that fits, and never to guess.
 - **If the page can't tell** about every square within its limit on work, it says so and outlines nothing. That counts as doubt, and an earned tear may then go on any square that has no window.
 - **Ask** "What's forced?" or "What's likely?" if you're stuck. Any hint that's shown costs the second star, even one that finds nothing or can't tell. A warning beside the buttons says so until that star is lost.

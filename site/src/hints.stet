@@ -208,6 +208,9 @@ pub fn likely_hint(evidence: Evidence, charted: Picture) -> Hint {
 
   claim is_news(result, charted)
 
+  // A player whose chart fits is never shown another, since their own will do as the rival.
+  claim if result is :likely(guess) and evidence.fits(charted) { guess.rival == charted }
+
   deduction = deduce(clues_of(evidence))
   search = Search(evidence, deduction)
   var rng = random.new(1)
@@ -219,7 +222,10 @@ pub fn likely_hint(evidence: Evidence, charted: Picture) -> Hint {
     prove any picture in pictures { picture.get(square) == floss }
     if deduction.is_sure(square, floss) { continue }
     match search.find_supposing(Supposition { square, floss, is_cross: false }, edit rng) {
-      :found(rival) => return :likely(Guess { square, floss, votes, out_of: pictures.size, rival })
+      :found(other) => {
+        rival = if evidence.fits(charted) { charted } else { other }
+        return :likely(Guess { square, floss, votes, out_of: pictures.size, rival })
+      }
       :impossible => continue
       :gave_up => return :undecided
     }

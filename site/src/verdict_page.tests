@@ -2,6 +2,7 @@
 import test_tabs { css, open_tab, wait }
 import ./app
 import ./samplers { samplers }
+import ./shapes { middle_of }
 import ./steps { chart_the_duckling, click_all, open_game, outlined, tear_at, verdict }
 
 with test_tabs
@@ -94,5 +95,17 @@ test "the fox's verdict and outlines can be read on a desk and on a phone" {
     outline = tab.bounding_box(css(`.doubt[transform="translate(950.0 50.0)"] .line`))
     expect square.x < outline.x < cross.x - 1.5 and square.y < outline.y < cross.y - 1.5
     expect cross.width < outline.width < square.width
+  }
+}
+
+test "not even a likely hint shows the other chart to a player whose own fits" {
+  fox = samplers[11]
+  tab = open_game(fox, "B5 H5 E8 H8", fox.picture())
+  tab.click("What's likely?")
+  expect tab.texts(css(".note strong")) == ["Only likely: A9 may be orange."]
+  expect tab.name_of(css(".rival")) == "Your own chart" and tab.count(css(".doubt")) == 8
+  for square, floss in fox.picture() {
+    cross = ".rival path[d^=\"M{middle_of(square).text()}m\"][stroke=\"{floss.color}\"]"
+    expect tab.count(css(cross)) == 1
   }
 }

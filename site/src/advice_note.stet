@@ -56,7 +56,9 @@ view HintText(hint: Hint) {
       class="rival"
       picture={guess.rival}
       size={play.evidence.size}
-      aria-label={if guess.rival == play.charted { "Your own chart" } else { "Another chart that fits" }}
+      aria-label={
+        if guess.rival == play.charted { "Your own chart" } else { "Another chart that fits" }
+      }
     />
   }
 }

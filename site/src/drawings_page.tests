@@ -1,7 +1,7 @@
 // These read the drawings back, and compare them with what was worked out by hand.
 import test_tabs { BrowserTab, css, open_tab }
 import ./app
-import ./steps { chart_the_duckling, click_all, tear_at, turn_and_skip }
+import ./steps { chart_the_duckling, click_all, tear_at, turn_anyway_and_skip }
 
 with test_tabs
 
@@ -40,7 +40,7 @@ test "Martha's route turns back, on her card and in the margin" {
 test "the wall shows a turned sampler from the front" {
   tab = open_tab("/")
   chart_the_duckling(tab)
-  turn_and_skip(tab)
+  turn_anyway_and_skip(tab)
   expect has_cross(tab, ".wall", "50.0 150.0", orange)
 }
 

@@ -9,14 +9,15 @@ import ./patterns { mirrored }
 import ./play
 import ./sewing
 import ./wall
+import ./wording
 
 action turn() {
   skip if running
 
   asked_about = copy play.sampler
   play.finish_stroke()
-  if not play.evidence.fits(play.charted) {
-    detail = "Your chart isn't finished, or doesn't fit the thread. You can't change it once you've seen the front."
+  if play.verdict != :only_chart {
+    detail = "{wording.risk(play.verdict)} You can't change it once you've seen the front."
     if not await dialog.confirm(
       "Turn the frame already?",
       detail: detail,
@@ -45,7 +46,7 @@ pub view Preview() {
     />
     <div>
       <p>"Your chart from the front, where left and right change places."</p>
-      <button class.primary={play.evidence.fits(play.charted)} on.click={turn()}>
+      <button class.primary={play.verdict == :only_chart} on.click={turn()}>
         <Icon name={icons.rotate_3d}/>
         "Turn the frame"
       </button>

@@ -1,6 +1,6 @@
 import test_tabs { BrowserTab, becomes_true, css, open_tab, wait }
 import ./app
-import ./steps { chart_the_duckling, click_all, tallies, turn_and_skip }
+import ./steps { chart_the_duckling, click_all, tallies, turn_anyway_and_skip }
 
 with test_tabs
 
@@ -14,6 +14,7 @@ test "a true chart is sewn from beginning to end, and earns its honors" {
   chart_the_duckling(tab)
   expect tab.has_text(css(".note"), "Your chart fits all the thread")
   tab.click("Turn the frame")
+  tab.click("Turn it anyway")
   expect legs(tab) == 0 and earned(tab).is_empty()
   wait(5s)
   expect 0 < legs(tab) < 38
@@ -29,6 +30,7 @@ test "the needle can be paused, moved to any stitch, and sent round again" {
   tab = open_tab("/")
   chart_the_duckling(tab)
   tab.click("Turn the frame")
+  tab.click("Turn it anyway")
   wait(2s)
   tab.click("Pause")
   paused = tab.value("Stitches made")
@@ -65,7 +67,7 @@ test "a hint costs its honor" {
   tab = open_tab("/")
   tab.click("What's likely?")
   chart_the_duckling(tab)
-  turn_and_skip(tab)
+  turn_anyway_and_skip(tab)
   expect earned(tab) == ["Every square right", "Right with a tear to spare"]
 }
 

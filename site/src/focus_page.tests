@@ -1,7 +1,7 @@
 // Where the focus goes when a control's work takes the player somewhere else.
 import test_tabs { BrowserTab, css, open_blank_tab, open_tab, wait }
 import ./app
-import ./steps { chart_the_duckling, mark_at, turn_and_skip }
+import ./steps { chart_the_duckling, mark_at, turn_anyway_and_skip }
 
 with test_tabs
 
@@ -31,7 +31,7 @@ test "Enter on the wall takes the keyboard to A1, and marks nothing even if it's
 test "the next sampler gets the focus at A1, and a turned one at the button that plays it" {
   tab = open_tab("/")
   chart_the_duckling(tab)
-  turn_and_skip(tab)
+  turn_anyway_and_skip(tab)
   tab.press_in("Take down the next sampler", "enter")
   expect tab.is_visible("Ada Finch, 1839") and tab.is_focused("A1")
   tab.press_in("Sampler 1", "enter")

@@ -4,6 +4,7 @@ import ./clues { clues_of }
 import ./deduction { deduce }
 import ./evidence { Evidence, observe, strands_shown }
 import ./habits { Stitcher }
+import ./patterns { read_pattern }
 
 // The square with a name such as "C4".
 pub fn at(name: Str) -> Square {
@@ -12,6 +13,9 @@ pub fn at(name: Str) -> Square {
 }
 
 pub fn squares_at(names: Str) -> List<Square> { names.words().list().map(at) }
+
+// The duckling with a foot at E6, and not at D6.
+pub fn lame_duckling() -> Picture { read_pattern("...yy. ...yyo y..yy. yyyyy. .yyyy. ..o.o.") }
 
 pub type Cell = bare | red | blue | green
 pub type Spot = Int where 0 <= it < 36

@@ -1,6 +1,6 @@
 import test_tabs { css, open_tab }
 import ./app
-import ./steps { chart_the_duckling, mark_at, tallies, turn_and_skip, windows }
+import ./steps { chart_the_duckling, mark_at, tallies, turn_anyway_and_skip, windows }
 
 with test_tabs
 
@@ -23,7 +23,7 @@ test "the whole board can be worked from the keyboard" {
 test "once the frame is turned, no key changes the result" {
   tab = open_tab("/")
   chart_the_duckling(tab)
-  turn_and_skip(tab)
+  turn_anyway_and_skip(tab)
   for key in ["ctrl+z", "f", "l"] { tab.press(key) }
   expect tab.count(css(".earned")) == 3
 }

@@ -32,7 +32,9 @@ pub fn verdict(tab: BrowserTab) -> List<Text> { tab.texts(css(".verdict")) }
 // doubt.
 pub fn outlined(tab: BrowserTab, size: Int = 6) -> Text {
   names = all_squares(size)
-    .filter(square => tab.count(css(".doubt[transform=\"translate({middle_of(square).text()})\"]")) == 1)
+    .filter(
+      square => tab.count(css(".doubt[transform=\"translate({middle_of(square).text()})\"]")) == 1
+    )
     .map(square => square.name())
   spoken = `[aria-description*="; in doubt"]`
   expect tab.count(css(".doubt")) == names.size and tab.count(css(spoken)) == names.size
@@ -64,4 +66,9 @@ pub fn chart_the_duckling(tab: BrowserTab, foot: Str = "D6") {
 pub fn turn_and_skip(tab: BrowserTab) {
   tab.click("Turn the frame")
   tab.click("Skip to the end")
+}
+
+// The same, for a chart that isn't known to be the only one.
+pub fn turn_anyway_and_skip(tab: BrowserTab) {
+  for label in ["Turn the frame", "Turn it anyway", "Skip to the end"] { tab.click(label) }
 }

@@ -1,9 +1,13 @@
 // What the page says of a chart that fits.
 import test_tabs { css, open_tab, wait }
 import ./app
+import ./helpers { lame_duckling }
 import ./samplers { samplers }
 import ./shapes { middle_of }
-import ./steps { chart_the_duckling, click_all, open_game, outlined, tear_at, verdict }
+import ./steps {
+  chart_the_duckling, click_all, open_game, outlined, tear_at, turn_and_skip, turn_anyway_and_skip,
+  verdict,
+}
 
 with test_tabs
 
@@ -108,4 +112,24 @@ test "not even a likely hint shows the other chart to a player whose own fits" {
     cross = ".rival path[d^=\"M{middle_of(square).text()}m\"][stroke=\"{floss.color}\"]"
     expect tab.count(css(cross)) == 1
   }
+}
+
+test "with the only chart, the frame turns without asking" {
+  tab = open_game(duckling, "B4 D6", duckling.picture())
+  expect tab.count(css(".preview .primary")) == 1
+  turn_and_skip(tab)
+  expect tab.count(css(".earned")) == 3
+}
+
+test "with squares in doubt, turning asks first and says why, and may still be chanced" {
+  (charted, stars) = each((duckling.picture(), 3), (lame_duckling(), 0))
+  tab = open_game(duckling, "B4", charted)
+  expect tab.count(css(".preview .primary")) == 0
+  (screen, saved) = (tab.screen(), tab.stored(:local, "samplers"))
+  tab.click("Turn the frame")
+  expect tab.has_text(css("dialog[open]"), "{seven_in_doubt} So your chart may be wrong.")
+  tab.click("Keep charting")
+  expect tab.screen() == screen and tab.stored(:local, "samplers") == saved
+  turn_anyway_and_skip(tab)
+  expect tab.count(css(".earned")) == stars
 }

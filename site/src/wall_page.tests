@@ -1,6 +1,8 @@
 import test_tabs { css, open_blank_tab, open_tab, wait }
 import ./app
-import ./steps { chart_the_duckling, click_all, mark_at, tallies, tear_at, turn_and_skip, windows }
+import ./steps {
+  chart_the_duckling, click_all, mark_at, tallies, tear_at, turn_anyway_and_skip, windows,
+}
 
 with test_tabs
 
@@ -22,7 +24,7 @@ test "a turned sampler hangs face out, and the next one is offered" {
   tab = open_tab("/")
   expect tab.attribute("Sampler 1", "aria-description") == "facing the wall"
   chart_the_duckling(tab)
-  turn_and_skip(tab)
+  turn_anyway_and_skip(tab)
   tab.click("Take down the next sampler")
   expect tab.is_visible("Ada Finch, 1839") and tab.is_visible("The wall, 1 of 12 turned")
   expect tab.attribute("Sampler 1", "aria-description") == "the duckling, with 3 stars"
@@ -33,6 +35,7 @@ test "leaving while the needle sews stops it, and the sampler is finished on ret
   tab = open_tab("/")
   chart_the_duckling(tab)
   tab.click("Turn the frame")
+  tab.click("Turn it anyway")
   wait(2s)
   tab.click("Sampler 2")
   tab.click("Sampler 1")
@@ -44,7 +47,7 @@ test "starting over asks first, and then mends the paper" {
   expect tab.is_disabled("Start over")
   tear_at(tab, "B5")
   chart_the_duckling(tab)
-  turn_and_skip(tab)
+  turn_anyway_and_skip(tab)
   tab.click("Start over")
   tab.press("escape")
   expect tab.is_visible("Ada Finch’s duckling")
@@ -66,7 +69,7 @@ test "two tabs share one game, and neither can undo the other's work" {
 test "a tab that missed a save doesn't paper over a finished game" {
   finished = open_tab("/", browser: "other")
   chart_the_duckling(finished)
-  turn_and_skip(finished)
+  turn_anyway_and_skip(finished)
   tab = open_tab("/")
   tab.store(:local, "samplers", finished.stored(:local, "samplers"), is_heard: false)
   tab.click("A1")

@@ -54,6 +54,12 @@ pub fn verdict(found: Verdict) -> Text {
   }
 }
 
+// Why a chart that isn't known to be the only one may be wrong.
+pub fn risk(found: Verdict?) -> Text {
+  given = found else return "Your chart isn't finished, or doesn't fit the thread."
+  "{verdict(given)} So your chart may be wrong."
+}
+
 pub fn headline(hint: Hint) -> Text {
   match hint {
     :forced(cross) => "Forced: {cross.square.name()} is {cross.floss.label}."

@@ -1,6 +1,7 @@
 // One player's work on one sampler: the windows they've torn, and the chart they've made.
 import json { Json }
 import ./cloth { Floss, Picture, Square, all_squares }
+import ./doubt { Verdict }
 import ./samplers { Caption, Sampler }
 
 // A dot is the player's own note that a square has no cross. It counts the same as a blank.
@@ -26,31 +27,51 @@ pub Game is Json
 
 pub fn Game.new() -> Game { Game {} }
 
-pub fn Game.tears_left(self, sampler: Sampler) -> Int { sampler.tears - @torn.size }
+pub fn Game.tears_left(self, sampler: Sampler) -> Int { max(sampler.tears - @torn.size, 0) }
 
-pub fn Game.can_tear(self, sampler: Sampler, square: Square) -> Bool {
+pub fn Game.earned_tears_made(self, sampler: Sampler) -> Int { max(@torn.size - sampler.tears, 0) }
+
+// Here and below, `verdict` is the one on this game's chart, and is none unless that fits. An
+// earned tear is stored nowhere, so it can't be saved up.
+pub fn Game.has_earned_tear(self, sampler: Sampler, verdict: Verdict?) -> Bool {
+  @tears_left(sampler) == 0 and verdict is some(:in_doubt(_) | :too_tangled)
+}
+
+fn earns_tear_on(verdict: Verdict?, square: Square) -> Bool {
+  match verdict {
+    some(:in_doubt(squares)) => squares.has(square)
+    some(:too_tangled) => true
+    some(:only_chart) | none => false
+  }
+}
+
+pub fn Game.can_tear(self, sampler: Sampler, square: Square, verdict: Verdict? = none) -> Bool {
   not @is_turned
-    and @tears_left(sampler) > 0
+    and (@tears_left(sampler) > 0 or earns_tear_on(verdict, square))
     and square.is_within(sampler.size())
     and square != sampler.old_tear
     and not @torn.has(square)
 }
 
-pub fn Game.tear(edit self, sampler: Sampler, square: Square) {
-  claim if (old self).can_tear(sampler, square) {
+pub fn Game.tear(edit self, sampler: Sampler, square: Square, verdict: Verdict? = none) {
+  claim if (old self).can_tear(sampler, square, verdict: verdict) {
     @torn == old @torn + [square]
   } else {
     identical(self, old self)
   }
 
-  // No tear is made in a turned frame, over the allowance, or on a window that's already there.
+  // No tear is made in a turned frame, or on a window that's already there.
   claim if old @is_turned { identical(self, old self) }
-  claim @torn.size <= max(old @torn.size, sampler.tears)
   claim if square == sampler.old_tear or (old @torn).has(square) { @torn == old @torn }
+
+  // None goes over the allowance unless it's earned, and on that square.
+  spec is_earned =
+    verdict == :too_tangled or (verdict is some(:in_doubt(squares)) and squares.has(square))
+  claim is_earned or @torn.size <= max(old @torn.size, sampler.tears)
 
   // Every tear that's promised can be made, and it costs no mark.
   claim if not old @is_turned
-      and (old @torn).size < sampler.tears
+      and ((old @torn).size < sampler.tears or is_earned)
       and square.is_within(sampler.size()) {
     square == sampler.old_tear or @torn.has(square)
   }
@@ -60,7 +81,7 @@ pub fn Game.tear(edit self, sampler: Sampler, square: Square) {
   // A game that didn't suit its sampler would be set aside, and the player's work lost.
   claim if (old self).suits(sampler) { @suits(sampler) }
 
-  if @can_tear(sampler, square) { @torn.push(square) }
+  if @can_tear(sampler, square, verdict: verdict) { @torn.push(square) }
 }
 
 pub fn Game.set_chart(edit self, take chart: Chart) {
@@ -108,22 +129,21 @@ pub fn Game.suits(self, sampler: Sampler) -> Bool {
     }
   }
 
-  // Nor can a saved game have more tears or hints in hand than a new one.
-  claim if result { @torn.size <= sampler.tears and @hints >= 0 }
+  // Nor can a saved game have more hints in hand than a new one.
+  claim if result { @hints >= 0 }
 
   skeins = sampler.skeins()
   @hints >= 0
-    and @torn.size <= sampler.tears
+    and (@torn + @chart.keys()).all(square => square.is_within(sampler.size()))
     and not @torn.has(sampler.old_tear)
     and not has_repeats(@torn)
-    and (@torn + @chart.keys()).all(square => square.is_within(sampler.size()))
     and crosses_in(@chart).all((_, floss) => skeins.any(skein => skein.floss == floss))
 }
 
 // A game that's been played is never set aside: a new one suits its sampler, and every move keeps
 // it so. Game.tear has its own claim for that.
 pub proof fn played_games_suit(before: Game, after: Game, sampler: Sampler) {
-  claim if sampler.tears >= 0 { Game().suits(sampler) }
+  claim Game().suits(sampler)
   claim if before.suits(sampler)
       and after.torn == before.torn
       and after.hints >= before.hints
@@ -216,7 +236,13 @@ spec fn is_chart_of(chart: Chart, picture: Picture, size: Int) -> Bool {
 
 // Take two samplers that differ in their pictures, and look the same through the player's windows.
 // Until the frame is turned, all that the page can ask about them has the same answer.
-pub proof fn twins_look_alike(game: Game, one: Sampler, other: Sampler, square: Square) {
+pub proof fn twins_look_alike(
+  game: Game,
+  one: Sampler,
+  other: Sampler,
+  square: Square,
+  verdict: Verdict?,
+) {
   require not game.is_turned
   require one.stitcher == other.stitcher, one.old_tear == other.old_tear, one.tears == other.tears
 
@@ -225,7 +251,10 @@ pub proof fn twins_look_alike(game: Game, one: Sampler, other: Sampler, square: 
     one.evidence(game.torn) == other.evidence(game.torn)
       and one.skeins() == other.skeins()
       and game.suits(one) == game.suits(other)
-      and game.can_tear(one, square) == game.can_tear(other, square)
+      and game.can_tear(one, square, verdict: verdict)
+        == game.can_tear(other, square, verdict: verdict)
+      and game.has_earned_tear(one, verdict) == game.has_earned_tear(other, verdict)
+      and game.earned_tears_made(one) == game.earned_tears_made(other)
       and game.tears_left(one) == game.tears_left(other)
       and game.front(one) == game.front(other)
       and game.caption(one) == game.caption(other)

@@ -1,4 +1,4 @@
-import ./helpers { Spot, at }
+import ./helpers { Spot, at, squares_at }
 import ./samplers { samplers }
 
 const duckling = samplers[0]
@@ -15,6 +15,45 @@ test "tears run out, and none is spent on the same window twice" {
   var game = Game()
   for name in ["D2", "A1", "A1", "G1", "B5", "E5", "F6"] { game.tear(duckling, at(name)) }
   expect game.torn == [at("A1"), at("B5"), at("E5")]
+}
+
+// The squares where a tear would be made.
+fn tearable(game: Game, verdict: Verdict?) -> List<Square> {
+  all_squares(6).filter(square => {
+    var tried = copy game
+    tried.tear(duckling, square, verdict: verdict)
+    tried != game
+  })
+}
+
+fn all_but(windows: Str) -> List<Square> {
+  all_squares(6).filter(square => not squares_at(windows).has(square))
+}
+
+const feet = Verdict.in_doubt(squares_at("D6 E6 F6"))
+
+test "while tears are left, they go on any square and none is earned" {
+  verdict: Verdict? = each(none, :only_chart, feet, :too_tangled)
+  game = saved("B4 C4", 0)
+  expect tearable(game, verdict) == all_but("D2 B4 C4")
+  expect not game.has_earned_tear(duckling, verdict)
+}
+
+test "once they're spent, the verdict says where a tear may go" {
+  game = saved("B4 C4 E4", 0)
+  expect tearable(game, none).is_empty() and not game.has_earned_tear(duckling, none)
+  expect tearable(game, :only_chart).is_empty() and not game.has_earned_tear(duckling, :only_chart)
+  expect tearable(game, feet) == squares_at("D6 E6 F6") and game.has_earned_tear(duckling, feet)
+  expect tearable(game, :too_tangled) == all_but("D2 B4 C4 E4")
+  expect game.has_earned_tear(duckling, :too_tangled)
+}
+
+test "earned tears have no limit, and cost only the tear to spare" {
+  var game = solved()
+  for square in all_squares(6) { game.tear(duckling, square, verdict: :too_tangled) }
+  expect game.tears_left(duckling) == 0 and game.earned_tears_made(duckling) == 32
+  game.turn()
+  expect game.honors(duckling) == [:true_chart, :unaided]
 }
 
 test "a turned frame takes no more tears or marks" {
@@ -71,23 +110,24 @@ fn saved(torn: Str, hints: Int) -> Game {
 }
 
 test "a saved game is refused if it couldn't have been played" {
-  expect saved("B5 A1 F6", 2).suits(duckling)
+  for torn in ["B5 A1 F6", "A1 B1 C1 D1"] { expect saved(torn, 2).suits(duckling) }
 
   // The duckling is six squares wide, allows three tears, and has its old one at D2.
-  for torn in ["B5 A1 B5", "B5 D2", "A1 B1 C1 D1", "G1"] {
+  for torn in ["B5 A1 B5", "B5 D2", "A1 B1 C1 D1 A1", "G1"] {
     expect not saved(torn, 2).suits(duckling)
   }
 
   expect not saved("B5", -1).suits(duckling)
 }
 
-type Move = tear(Spot) | cross(Spot) | dot(Spot) | hint | turn
+type Move = tear(Spot) | earned_tear(Spot) | cross(Spot) | dot(Spot) | hint | turn
 
 test "a game that's been played is never refused" (moves: List<Move>) {
   var game = Game()
   for move in moves {
     match move {
       :tear(spot) => game.tear(duckling, all_squares(6)[spot])
+      :earned_tear(spot) => game.tear(duckling, all_squares(6)[spot], verdict: :too_tangled)
       :cross(spot) => game.set_chart(marked(game.chart, [all_squares(6)[spot]], :cross(:weld)))
       :dot(spot) => game.set_chart(marked(game.chart, [all_squares(6)[spot]], :dot))
       :hint => game.count_hint()

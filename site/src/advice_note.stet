@@ -16,13 +16,11 @@ pub view AdviceNote() {
         <p class="verdict" class.settled={verdict == :only_chart}>{wording.verdict(verdict)}</p>
       }
       if play.tool == :tear {
-        <p>
-          "Choose a square to tear open. You'll see its four holes, and any strand that passes by. Paper can't be mended."
-        </p>
+        <p>{coaching.aiming(play.verdict, play.tears_left)}</p>
       } else if advice.hint is some(hint) {
         <HintText hint={hint}/>
       } else if play.verdict is some(verdict) {
-        <p>{coaching.last_step(verdict)}</p>
+        <p>{coaching.last_step(verdict, play.tears_left)}</p>
       } else {
         <p>{coaching.next_step(play.evidence, play.charted, play.tears_left)}</p>
       }

@@ -47,7 +47,7 @@ pub view Board() {
       <Example tag={tag}/>
     }
     <Tags tags={play.tags} charted={play.charted} size={@size}/>
-    if play.tool == :tear and @cursor is some(square) and play.game.can_tear(play.sampler, square) {
+    if play.tool == :tear and @cursor is some(square) and play.can_tear(square) {
       <path
         class="aim"
         d={ragged_path(square, :core)}

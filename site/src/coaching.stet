@@ -10,10 +10,21 @@ pub fn worked_example(evidence: Evidence, charted: Picture) -> Pin? {
   evidence.tags().first_where(tag => tag.floss == evidence.skeins[0].floss)
 }
 
+// What to do with a tear that's in hand.
+pub fn aiming(verdict: Verdict?, tears_left: Int) -> Text {
+  if tears_left == 0 and verdict is some(:in_doubt(_)) {
+    return "An earned tear can go only on a square in doubt, so choose one that's outlined. Paper can't be mended."
+  }
+
+  "Choose a square to tear open. You'll see its four holes, and any strand that passes by. Paper can't be mended."
+}
+
 // What to do with a chart that fits.
-pub fn last_step(verdict: Verdict) -> Text {
+pub fn last_step(verdict: Verdict, tears_left: Int) -> Text {
   step = match verdict {
     :only_chart => "Turn the frame when you're ready."
+    :in_doubt(_) if tears_left == 0 => "That earns you a tear, on any outlined square."
+    :too_tangled if tears_left == 0 => "That earns you a tear, on any square that has no window."
     :in_doubt(_) => "The squares in doubt are outlined, and a window on one will tell you more."
     :too_tangled => "Another window may make it plain."
   }

@@ -56,6 +56,7 @@ pub view Preview() {
 
 pub view Result() {
   live honors = play.game.honors(play.sampler)
+  live earned_tears = play.game.earned_tears_made(play.sampler)
 
   <section class="slip result" aria-label="Result" aria-live="polite">
     if sewing.is_finished and play.game.caption(play.sampler) is some(caption) {
@@ -75,6 +76,9 @@ pub view Result() {
           </li>
         }
       </ul>
+      if @earned_tears > 0 {
+        <p>"You made {@earned_tears.with_noun("earned tear", "earned tears")}."</p>
+      }
       if play.album.next() is some(next) {
         <button class="primary" on.click={wall.take_down(next, event)}>
           "Take down the next sampler"

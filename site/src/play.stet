@@ -29,9 +29,11 @@ live torn = @game.torn
 pub live evidence = @sampler.evidence(@torn)
 pub live tags = @evidence.tags()
 pub live tears_left = @game.tears_left(@sampler)
+pub live has_earned_tear = @game.has_earned_tear(@sampler, @verdict)
+pub live has_tear = @tears_left > 0 or @has_earned_tear
 
 live mark = @chosen_mark else Mark.cross(@evidence.skeins[0].floss)
-pub live tool: Tool = if @is_tearing and @tears_left > 0 { :tear } else { :pencil(@mark) }
+pub live tool: Tool = if @is_tearing and @has_tear { :tear } else { :pencil(@mark) }
 pub live floss: Floss? = if @tool is :pencil(:cross(floss)) { floss } else { none }
 
 // The chart as it's shown, which includes a stroke that isn't finished.
@@ -72,6 +74,9 @@ fn change_game(change: fn(edit Game)) {
   var played = copy shown
   change(edit played)
   @saved.change(album => album.save(current, shown, played))
+
+  // A tear that's withdrawn doesn't come back to hand when it's earned again.
+  @is_tearing = @is_tearing and @has_tear
 }
 
 // What was in hand, and what could be undone, belonged to a game that's no longer the one shown.
@@ -103,13 +108,15 @@ pub fn put_tear_down() { @is_tearing = false }
 
 pub fn toggle_tearing() {
   finish_stroke()
-  @is_tearing = not @is_tearing
+  @is_tearing = not @is_tearing and @has_tear
 }
+
+pub fn can_tear(square: Square) -> Bool { @game.can_tear(@sampler, square, verdict: @verdict) }
 
 // A tear can't be undone, so the pencil comes back to hand after each one.
 pub fn tear(square: Square) {
-  if not @game.can_tear(@sampler, square) { return }
-  change_game(game => game.tear(@sampler, square))
+  if not can_tear(square) { return }
+  change_game(game => game.tear(@sampler, square, verdict: @verdict))
   @is_tearing = false
 }
 

@@ -42,10 +42,10 @@ pub fn outlined(tab: BrowserTab, size: Int = 6) -> Text {
   names.join(" ")
 }
 
-// Opens the page on a saved game with these tears and crosses.
+// Opens the page on a saved game with these crosses and tears, however many.
 pub fn open_game(sampler: Sampler, torn: Str, charted: Picture) -> BrowserTab {
   var game = Game(), album = Album()
-  for square in squares_at(torn) { game.tear(sampler, square) }
+  for square in squares_at(torn) { game.tear(sampler, square, verdict: :too_tangled) }
   game.set_chart(Map.of(charted.map((square, floss) => (square, Mark.cross(floss))), it => it))
   album.open(sampler)
   album.save(sampler, Game(), game)

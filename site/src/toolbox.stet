@@ -6,6 +6,8 @@ import ./play
 import ./stitcher_card { CrossDiagram }
 
 pub view Toolbox() {
+  live tears = if play.has_earned_tear { "1 earned" } else { "{play.tears_left} left" }
+
   <section class="slip toolbox" aria-label="Tools">
     <div class="reminder"><CrossDiagram stitcher={play.evidence.stitcher}/></div>
     <div class="pencils">
@@ -19,14 +21,14 @@ pub view Toolbox() {
       <button
         class="tear"
         aria-label="Tear a window"
-        aria-description="{play.tears_left} left"
+        aria-description={@tears}
         aria-pressed={play.tool == :tear}
-        disabled={play.tears_left == 0}
+        disabled={not play.has_tear}
         on.click={play.toggle_tearing()}
       >
         <Icon name={icons.scan_eye}/>
         <span>"Tear" <span class="name">" a window"</span></span>
-        <small>"{play.tears_left} left"</small>
+        <small>{@tears}</small>
       </button>
       <button
         class="icon ghost"

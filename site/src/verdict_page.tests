@@ -118,7 +118,7 @@ test "with the only chart, the frame turns without asking" {
   tab = open_game(duckling, "B4 D6", duckling.picture())
   expect tab.count(css(".preview .primary")) == 1
   turn_and_skip(tab)
-  expect tab.count(css(".earned")) == 3
+  expect tab.count(css(".earned")) == 3 and not tab.has_text(css(".result"), "earned tear")
 }
 
 test "with squares in doubt, turning asks first and says why, and may still be chanced" {

@@ -39,7 +39,7 @@ view HintText(hint: Hint) {
   <p>
     <strong>{wording.headline(hint)}</strong>
     " "
-    <span class="reason">{wording.reason(hint, play.evidence.stitcher)}</span>
+    <span class="reason">{wording.reason(hint, play.evidence.stitcher, play.tears_left)}</span>
     " "
     match hint {
       :forced(_) | :likely(_) => <button class="link" on.click={advice.follow(event)}>

@@ -88,6 +88,16 @@ test "an earned tear is withdrawn when the chart stops fitting, and the pencil s
   expect mark_at(tab, "F6") == "dot" and outlined(tab) == "D6 E6 F6" and tears(tab) == "1 earned"
 }
 
+test "with no tears left, the advice is to finish a chart that fits, and never to guess" {
+  advice = "Finish any chart that fits, which earns a tear if another fits too."
+  tab = open_lame_duckling()
+  for label in ["Tear a window", "Undo"] { tab.click(label) }
+  expect tab.has_text(css(".note"), advice) and not tab.has_text(css(".note"), "guess")
+  tab.click("What's forced?")
+  expect tab.texts(css(".note strong")) == ["No other forced cross was found."]
+  expect tab.texts(css(".reason")) == [advice]
+}
+
 test "asking for a tear when there's none doesn't put the next earned one in hand" {
   tab = open_lame_duckling()
   for key in ["enter", "t", "enter"] { tab.press_in("E6", key) }

@@ -21,8 +21,9 @@ p { margin: 0; line-height: 1.4 }
 details p { margin-bottom: 0.5rem }
 
 .picture { --ply: 18px; border-radius: var(--radius); background: #d3b383 }
-.stars { display: flex; align-items: center; justify-content: center; aspect-ratio: 1 }
-.stars :global(svg) { width: 28%; height: auto; fill: #e8b11a; color: #5a4120 }
+.symbols { display: flex; align-items: center; justify-content: center; aspect-ratio: 1 }
+.symbols :global(svg) { width: 50%; height: auto; color: #5a4120 }
+.stars :global(svg) { width: 28%; fill: #e8b11a }
 .rule { fill: none; stroke: #4a351866; stroke-width: 3 }
 .ridge { stroke: #2f62a8; stroke-width: 9; stroke-dasharray: 18 14 }
 .box { fill: #fffaf066; stroke: var(--wall); stroke-width: 12 }

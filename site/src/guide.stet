@@ -6,7 +6,7 @@ import ./cloth { Square }
 import ./commands
 import ./fabric { Yarn }
 import ./game { Honor, Mark }
-import ./markings { Chip }
+import ./markings { Chip, Doubts }
 import ./stitcher_card { CrossDiagram }
 
 pub view Guide(on.close) {
@@ -30,7 +30,21 @@ pub view Guide(on.close) {
       <Passing/>
       <p>
         <strong>"You have only a few tears. "</strong>
-        "Any strand that shows in a window can be followed under the paper to both of its holes, so a long one may tell you about the far side of the cloth. Well-placed tears leave nothing to guess."
+        "Any strand that shows in a window can be followed under the paper to both of its holes, so a long one may tell you about the far side of the cloth."
+      </p>
+    </section>
+    <section>
+      <InDoubt/>
+      <p>
+        <strong>"You never have to guess. "</strong>
+        "Whenever your chart fits the thread, you're told whether another fits too, and that costs no star. The squares where such charts differ are in doubt, and are outlined. Turning the frame asks first, unless yours is known to be the only chart."
+      </p>
+    </section>
+    <section>
+      <div class="picture symbols"><Icon name={icons.scan_eye}/></div>
+      <p>
+        <strong>"Doubt earns a tear. "</strong>
+        "Once your tears are spent, finish any chart that fits. If squares are in doubt, you earn a tear on one of them, as often as it takes. It's withdrawn if the chart stops fitting. If the page can't tell what's in doubt, it says so, and the tear may go on any square that has no window."
       </p>
     </section>
     <section>
@@ -41,12 +55,12 @@ pub view Guide(on.close) {
       </p>
     </section>
     <section>
-      <div class="picture stars">
+      <div class="picture symbols stars">
         for _ in Honor.all { <Icon name={icons.star}/> }
       </div>
       <p>
         <strong>"There are three stars to earn. "</strong>
-        "Turn the frame with every square right, and you earn the first. A right chart also earns the second if you took no hints, and the third if you have a tear to spare. Any hint costs the second star, even one that finds nothing or can't tell."
+        "Turn the frame with every square right, and you earn the first. A right chart also earns the second if you took no hints, and the third if you have a tear to spare. An earned tear is never one to spare, and costs neither of the other stars. Any hint costs the second star, even one that finds nothing or can't tell."
       </p>
     </section>
     <details>
@@ -74,6 +88,13 @@ view Passing() {
     <path class="ridge" d="M370 90L30 310"/>
     <circle cx="200" cy="200" r="112" fill="url(#threads)" stroke="#efdcb4" stroke-width="16"/>
     <Yarn floss={:woad} path="M283 146L117 254"/>
+  </svg>
+}
+
+view InDoubt() {
+  <svg class="picture" viewBox="-25 -75 250 250" aria-hidden="true">
+    <Doubts squares={[Square { column: 0, row: 0 }, Square { column: 1, row: 0 }]}/>
+    <Chip square={Square { column: 0, row: 0 }} mark={Mark.cross(:madder)} number={none}/>
   </svg>
 }
 

@@ -49,3 +49,17 @@ test "the guide says how each star is earned" {
     expect tab.has_text(css(".guide"), words)
   }
 }
+
+test "the guide explains the verdict and earned tears" {
+  tab = open_tab("/")
+  tab.click("How to play")
+  for words in [
+    "you're told whether another fits too, and that costs no star",
+    "are in doubt, and are outlined",
+    "you earn a tear on one of them",
+    "any square that has no window",
+    "An earned tear is never one to spare",
+  ] {
+    expect tab.has_text(css(".guide"), words)
+  }
+}

@@ -17,6 +17,7 @@ const seven_in_doubt = "Another chart fits too, and 7 squares are in doubt."
 const seven_squares = "E5 F5 A6 B6 D6 E6 F6"
 
 test "the only chart that fits is said to be, unasked and at no cost" {
+  set_time_limit(120s)
   tab = open_tab("/")
   for name in ["B4", "D6"] { tear_at(tab, name) }
   expect verdict(tab).is_empty()

@@ -71,12 +71,15 @@ pub fn headline(hint: Hint) -> Text {
   }
 }
 
-pub fn reason(hint: Hint, stitcher: Stitcher) -> Text {
+pub const how_to_earn = "Finish any chart that fits, which earns a tear if another fits too."
+
+pub fn reason(hint: Hint, stitcher: Stitcher, tears_left: Int) -> Text {
   match hint {
     :forced(cross) => why_forced(cross, stitcher)
     :mistaken(cross) => why_mistaken(cross)
     :likely(guess) => why_likely(guess)
     :chart_fits => "Your chart fits all the thread that you can see."
+    :none_forced if tears_left == 0 => how_to_earn
     :none_forced => "To go further, tear a window if you have one left, or make a guess."
     :none_likely => "Apart from what's forced, no uncharted cross has better than even odds."
     :undecided => "Some cross may still be forced. Another window may make it plain."

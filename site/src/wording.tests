@@ -5,12 +5,17 @@ import ./hints { forced_hint }
 test "a guess gives its odds" {
   guess = Guess { square: at("B3"), floss: :woad, votes: 27, out_of: 40, rival: Picture() }
   expect headline(:likely(guess)) == "Only likely: B3 may be blue."
-  expect reason(:likely(guess), :ada).starts_with("It's in 27 of 40 trial charts")
+  expect reason(:likely(guess), :ada, 0).starts_with("It's in 27 of 40 trial charts")
 }
 
 test "a search that gave up doesn't tell the player to guess" {
   expect headline(:undecided) == "This is too tangled to tell."
-  expect reason(:undecided, :ada).starts_with("Some cross may still be forced.")
+  expect reason(:undecided, :ada, 0).starts_with("Some cross may still be forced.")
+}
+
+test "a verdict that's too tangled says so, and is a reason not to turn the frame" {
+  expect verdict(:too_tangled) == "This is too tangled to tell whether another chart fits."
+  expect risk(:too_tangled) == "{verdict(:too_tangled)} So your chart may be wrong."
 }
 
 // Most of the pictures that fit aren't the real one, so the hint mustn't call them right.
@@ -21,10 +26,10 @@ test "any chart that fits is said to, and no chart that's a cross short" (trial:
   for picture in pictures[..min(pictures.size, 5)] {
     hint = forced_hint(evidence, picture)
     expect headline(hint) == "No other forced cross was found."
-    expect reason(hint, trial.stitcher) == "Your chart fits all the thread that you can see."
+    expect reason(hint, trial.stitcher, 0) == "Your chart fits all the thread that you can see."
     var short = copy picture
     _ = short.swap_remove(picture.keys()[0])
-    expect not reason(forced_hint(evidence, short), trial.stitcher).contains("chart fits")
+    expect not reason(forced_hint(evidence, short), trial.stitcher, 0).contains("chart fits")
   }
 }
 
@@ -35,7 +40,7 @@ test "from a chart that's all one color, the hints can put each step into words"
   var charted = Map.of(all_squares(6), square => (square, skein.floss))
   loop {
     hint = forced_hint(evidence, charted)
-    expect reason(hint, trial.stitcher).ends_with(".")
+    expect reason(hint, trial.stitcher, 0).ends_with(".")
     match hint {
       :forced(cross) => charted[cross.square] = cross.floss
       :mistaken(cross) => _ = charted.swap_remove(cross.square)

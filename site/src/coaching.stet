@@ -49,7 +49,8 @@ pub fn next_step(evidence: Evidence, charted: Picture, tears_left: Int) -> Text 
     return "Your chart has crosses enough, but it doesn't fit the thread. Check the counts between the numbers."
   }
 
-  counting = "Crosses are numbered along the route. Point between two numbers to count what's missing"
+  counting =
+    "Crosses are numbered along the route. Point between two numbers to count what's missing"
   if tears_left > 0 { return "{counting}, or tear another window." }
   "{counting}. {wording.how_to_earn}"
 }

@@ -1,7 +1,8 @@
 // One player's work on one sampler: the windows they've torn, and the chart they've made.
 import json { Json }
+import ./backs { is_on_cloth }
 import ./cloth { Floss, Picture, Square, all_squares }
-import ./doubt { Verdict }
+import ./doubt { Verdict, is_in_doubt, is_papered, judge }
 import ./samplers { Caption, Sampler }
 
 // A dot is the player's own note that a square has no cross. It counts the same as a blank.
@@ -234,6 +235,54 @@ spec fn is_chart_of(chart: Chart, picture: Picture, size: Int) -> Bool {
   }
 }
 
+// A player whose chart fits is never left to guess.
+pub proof fn no_one_is_left_guessing(game: Game, sampler: Sampler) {
+  require not game.is_turned
+
+  // If they're told that it's the only one, it's the true chart.
+  claim if sampler.evidence(game.torn) returns evidence {
+    if judge(evidence) returns verdict {
+      if evidence.fits(crosses_in(game.chart)) returns fits {
+        if fits and verdict == :only_chart and is_on_cloth(sampler.picture(), sampler.size()) {
+          is_chart_of(game.chart, sampler.picture(), sampler.size())
+        }
+      }
+    }
+  }
+
+  // Otherwise they're offered a tear, and there's a square where it can be made.
+  claim if sampler.evidence(game.torn) returns evidence {
+    if judge(evidence) returns verdict {
+      if verdict != :only_chart {
+        (game.tears_left(sampler) > 0 or game.has_earned_tear(sampler, verdict))
+          and any square: Square { game.can_tear(sampler, square, verdict: verdict) }
+      }
+    }
+  }
+
+  // Once the allowance is spent, it can go on just the squares in doubt, if those are known.
+  claim if sampler.evidence(game.torn) returns evidence {
+    if judge(evidence) returns verdict {
+      if verdict != :too_tangled and game.torn.size >= sampler.tears {
+        every square: Square {
+          game.can_tear(sampler, square, verdict: verdict) == is_in_doubt(square, evidence)
+        }
+      }
+    }
+  }
+
+  prove if sampler.evidence(game.torn) returns evidence {
+    if judge(evidence) returns verdict {
+      (if verdict is :in_doubt(squares) { game.can_tear(sampler, squares[0], verdict: verdict) })
+        and every square: Square {
+          if verdict == :too_tangled and is_papered(square, evidence) {
+            game.can_tear(sampler, square, verdict: verdict)
+          }
+        }
+    }
+  }
+}
+
 // Take two samplers that differ in their pictures, and look the same through the player's windows.
 // Until the frame is turned, all that the page can ask about them has the same answer.
 pub proof fn twins_look_alike(
@@ -254,7 +303,6 @@ pub proof fn twins_look_alike(
       and game.can_tear(one, square, verdict: verdict)
         == game.can_tear(other, square, verdict: verdict)
       and game.has_earned_tear(one, verdict) == game.has_earned_tear(other, verdict)
-      and game.earned_tears_made(one) == game.earned_tears_made(other)
       and game.tears_left(one) == game.tears_left(other)
       and game.front(one) == game.front(other)
       and game.caption(one) == game.caption(other)

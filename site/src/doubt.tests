@@ -1,4 +1,5 @@
 import ./evidence { observe }
+import ./game { Game, Mark, wrong_squares }
 import ./helpers {
   SmallTrial, all_that_fit, busy_evidence, is_worth_listing, scattered, squares_at,
 }
@@ -66,6 +67,30 @@ test "in real games with scattered tears, the search never gives up" {
     torn = scattered(sampler.size(), tears, sampler.year + tears)
     expect judge(sampler.evidence(torn)) != :too_tangled
   }
+}
+
+// This player charts whichever picture that fits is found first, and tears where they're allowed.
+test "however the tears are scattered, earned ones lead to the true chart" {
+  set_time_limit(120s)
+  (sampler, seed) = (each(samplers), each(0..4))
+  var game = Game(), rng = random.new(seed)
+  for square in scattered(sampler.size(), sampler.tears + 1, seed) { game.tear(sampler, square) }
+  loop {
+    evidence = sampler.evidence(game.torn)
+    verdict = judge(evidence)
+    :found(charted) =
+      Search(evidence, deduce(clues_of(evidence))).find(edit rng) else panic("no chart was found")
+    game.set_chart(Map.of(charted.map((square, floss) => (square, Mark.cross(floss))), it => it))
+    if verdict == :only_chart { break }
+
+    // Wherever the chart is wrong, the player has been warned.
+    allowed = all_squares(evidence.size).filter(it => game.can_tear(sampler, it, verdict: verdict))
+    expect wrong_squares(charted, sampler.picture(), evidence.size).all(it => allowed.has(it))
+    game.tear(sampler, allowed[rng.below(allowed.size)], verdict: verdict)
+  }
+
+  game.turn()
+  expect game.honors(sampler) == [:true_chart, :unaided]
 }
 
 test "where the search gives up, no square is called settled or in doubt" {

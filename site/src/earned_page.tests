@@ -139,6 +139,25 @@ test "tears are earned until only one chart fits, and last until the sampler is 
   expect windows(tab) == 1 and tears(tab) == "3 left"
 }
 
+// This is one of five that the search gave up on, in 14,000 games of the owl with scattered tears.
+test "where the page can't tell, it says so, and the earned tear may go on any papered square" {
+  set_time_limit(120s)
+  owl = samplers[8]
+  tab = open_game(owl, "G4 B5 A9 A7 I8 H5", owl.picture())
+  words = "This is too tangled to tell whether another chart fits."
+  expect verdict(tab) == [words] and outlined(tab, size: 9) == "" and tears(tab) == "1 earned"
+  expect tab.has_text(css(".note"), "That earns you a tear, on any square that has no window.")
+  tab.click("Turn the frame")
+  expect tab.has_text(css("dialog[open]"), words)
+  for label in ["Keep charting", "Tear a window"] { tab.click(label) }
+  tab.press_in("G4", "enter")
+  expect windows(tab) == 7 and tab.count(css(".aim")) == 0
+
+  // G5 is beside two windows, so it's plainly not in doubt.
+  tab.press_in("G5", "enter")
+  expect windows(tab) == 8
+}
+
 test "a save may have more tears than the allowance, but not the same one twice" {
   (last, count, words) =
     each((`{"column":5,"row":5}`, 5, "0 left"), (`{"column":1,"row":3}`, 1, "3 left"))

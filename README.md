@@ -37,20 +37,23 @@ These are proved, for every call that returns:
 - A "forced" or "ruled out" hint is right about every picture that fits, the real one included, whether it comes from a tag, a bare hole, a count or the search. So is the count of crosses between two numbers.
 - "No other forced cross was found" means that there's none: each uncharted cross is missing from some picture that fits, and each charted one is in some picture that fits. Those pictures are checked on every call, by sewing them.
 - "What's forced?" finds that the chart fits just when it does, though such a chart may still be wrong. Its words, which then don't advise a tear or a guess, are only tested.
-- A "likely" cross is in one picture that fits, and comes with a rival that fits without it. So it's neither impossible nor a forced cross in disguise. This holds because both pictures are checked on every call, by sewing them.
+- A "likely" cross is in one picture that fits, and comes with a rival that fits without it, which is the player's own chart if that fits. So it's neither impossible nor a forced cross in disguise. This holds because both pictures are checked on every call, by sewing them.
 - No hint offers a cross that's already charted, or rules out one that isn't.
-- A tear can't go over the allowance or be spent on a window that's already there. Any other tear on the cloth is made. A saved game is ignored, and replaced at the next move, if it has too many tears, or two windows in one place. That never happens to one that was played with the sampler's own squares and colors.
+- Unless it's too tangled to tell, a verdict gives exactly the squares in doubt, and says that only one chart fits just when there are none. A chart that fits is then the true one. A verdict is worked out from the thread alone, so it's the same for a right chart and a wrong one.
+- With any other verdict, there's a square where a tear can be made. Once the allowance is spent, those are just the squares in doubt, or any that has no window if it's too tangled.
+- A tear can't go over the allowance unless the verdict earns it on that square, or be spent on a window that's already there. Any other tear on the cloth is made. A saved game is ignored, and replaced at the next move, if it has two windows in one place. That never happens to one that was played with the sampler's own squares and colors.
 - A move is saved just when the saved game is the one that the player was shown, and it leaves the other samplers' games alone. So a tab that has fallen behind drops its move and catches up.
 - Once the frame is turned, no tear, mark or hint changes the game. Only "Start over" replaces it.
-- A game earns its first star just when it's turned with a true chart, the second when it also counted no hints, and the third when it also has a tear left.
+- A game earns its first star just when it's turned with a true chart, the second when it also counted no hints, and the third when it also has some of its allowance left.
 - Until the frame is turned, two pictures that look the same from behind give the page the same thread, colors, tears and stars, and neither gives it a front, a name or a verse. The hints, the coaching and the back of the frame have nothing else to learn the picture from, since the compiler keeps them from it (see package.stet), unless they go through a saved game's JSON.
 
 The proofs stop at those functions. These are only tested:
 
-- That the search comes to an answer. Its work is limited, so that it can't hang the page, and past the limit the hint says that it can't tell. That doesn't happen in a fixed set of real games with scattered tears. On generated samplers of four and six squares a side, with up to three colors and seven windows, the hints agree exactly with brute force.
+- That the search comes to an answer. Its work is limited, so that it can't hang the page, and past the limit the hint says that it can't tell. That doesn't happen in a fixed set of real games with scattered tears. On generated samplers of four and six squares a side, with up to three colors and seven windows, the hints and the verdict agree exactly with brute force. A verdict takes many searches, and is too tangled if any of them gives up. Of some 25,000 games with scattered tears, that happened in five, all of the owl.
+- That the page gives a verdict just when the chart fits, that it's the one for the windows that are open, and that the outlines, the tear button and the question before turning all follow it.
 - That a hint's reason is the right one, and that every pinned cross gets a tag.
 - That likely crosses are good bets. At the start of the twelve samplers, at least two in three are right. A hint's odds come from up to 40 trial charts, drawn with a bias toward patches of one color, and aren't exact probabilities.
-- That each sampler has a set of tears that forces every cross and leaves one tear to spare, so all three stars can be earned without guessing at a cross. Finding those tears takes some luck, since they were chosen with the picture in view. Even a player who always tears where the most squares are in doubt is often left guessing, on the hen, the frog and the crab for example.
+- That each sampler has a set of tears that forces every cross and leaves one tear to spare, so all three stars can be earned without guessing at a cross. Finding those tears takes some luck, since they were chosen with the picture in view. Even a player who always tears where the most squares are in doubt often needs earned tears, and so gets two stars, on the hen, the frog and the crab for example.
 - That the page asks only about the player's own windows, and counts the hints that it shows. Nothing stops someone from reading the pictures in the page's source.
 - That linen shows only within a window's true rim, so every strand that crosses it is drawn, and that the ring which aims a tear goes round just that linen. The outlines are read back for every square. The pale torn paper may lie outside the rim.
 - That a tear is made only where its ring is shown, and that a stroke is kept whatever interrupts it, unless the browser cancels the touch or another tab saves.
@@ -65,11 +68,13 @@ It's all in site/src.
 |-|-|
 | cloth, habits, thread | Squares and holes, the stitchers, and sewing |
 | windows, evidence | What shows from behind. Hints are given this, and never the picture |
-| clues, deduction, ways, search, hints | From the thread to what's forced or likely |
+| clues, deduction, ways, search, hints, doubt | From the thread to what's forced, likely or in doubt |
 | numbering, backs, proofs/ | What the claims mean by a cross's number and by a picture's back, and the lemmas |
 | patterns, samplers, game, stroke, album | The puzzles, and a player's work on them |
 | wording, coaching, shapes | Sentences and geometry |
 | play, advice, sewing, commands, focus | The page's state |
 | The rest | Views, with their style sheets |
+
+A verdict usually takes 10 to 20 ms, and on the owl it can take a second. So a worker finds it whenever the windows change, and drawing doesn't wait for it. If it's needed before the worker has answered, as when a chart still fits after a tear or a reload, the page finds it on the spot.
 
 The page uses Stet's look, icons, dialogs, shortcuts and undo. It leaves out extra/zoomable, because a drag on the paper draws and can't also pan, so a phone uses its own pinch zoom. It leaves out widgets/list_keys, which moves along a list and not over a grid, and tooltips and toasts, because advice has to stay in view while you act on it.

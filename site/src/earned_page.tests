@@ -93,6 +93,8 @@ test "with no tears left, the advice is to finish a chart that fits, and never t
   tab = open_lame_duckling()
   for label in ["Tear a window", "Undo"] { tab.click(label) }
   expect tab.has_text(css(".note"), advice) and not tab.has_text(css(".note"), "guess")
+  tab.click("Redo")
+  tab.press_in("E6", "enter")
   tab.click("What's forced?")
   expect tab.texts(css(".note strong")) == ["No other forced cross was found."]
   expect tab.texts(css(".reason")) == [advice]

@@ -13,11 +13,12 @@ It's written in Stet, whose pages are experimental. It has been tried only in Ch
 
 - **Read the tags.** `7c` marks hole c of that color's seventh cross, and the stitcher's card says which corner c is. Click or drag with a pencil to chart crosses.
 - **Count.** Crosses are numbered along the stitcher's route, so two numbers say how many lie between them. Point between two charted numbers, and the page does the subtraction.
+- **Watch the pencils.** A tick means that you're done with that color: it has its full number of crosses, and every picture that fits has them in just those squares. A color that has its full number and no tick shows a question mark. Either a cross is misplaced, or the thread that you can see doesn't settle that color yet. The signs go by the thread alone, as a verdict does, so a lucky guess gets no tick and they can't be used to try out squares. Each color has its own sign, whatever else is charted, and dots make no difference. A screen reader says "done" or "not done" after the count. The signs point to no square, aren't hints and cost no star. If every color has crosses enough and the chart doesn't fit, the advice names each color that doesn't fit the thread.
 - **Tear with care.** Each sampler has one old tear, and allows three to six more. A strand that shows in a window can be followed under the paper to both of its holes. To think again, slide off the square before you let go.
 - **Read the verdict.** Whenever your chart fits all the thread that you can see, the page says that only your chart fits, or that another fits too and how many squares are in doubt. A square is in doubt if two pictures that fit differ there, by a cross or by its color. Those squares are outlined, and a screen reader says "in doubt" of each. A verdict isn't a hint and costs no star. A chart that doesn't fit gets none. The other chart is never shown, so while yours fits, it's the one that "What's likely?" shows beside its guess.
 - **Earn a tear.** Once your tears are spent, a chart that fits with squares in doubt earns one more, which can be made only on a square in doubt. It can't be saved up: if the chart stops fitting, it's withdrawn and the pencil comes back to hand. Once made, it's a window like any other, and you can earn the next, with no limit. So with no tears left, the advice is to finish any chart that fits, and never to guess.
 - **If the page can't tell** about every square within its limit on work, it says so and outlines nothing. That counts as doubt, and an earned tear may then go on any square that has no window.
-- **Ask** "What's forced?" or "What's likely?" if you're stuck. Any hint that's shown costs the second star, even one that finds nothing or can't tell. A warning beside the buttons says so until that star is lost.
+- **Ask** "What's forced?" or "What's likely?" if you're stuck. "What's forced?" never tells you to guess. Any hint that's shown costs the second star, even one that finds nothing or can't tell. A warning beside the buttons says so until that star is lost.
 - **Turn the frame.** That ends the game, so the page asks first unless yours is known to be the only chart that fits. A true chart earns a star, another if you took no hints, and another if you have a tear to spare. An earned tear is never one to spare, and the result says how many you made.
 
 You chart the sampler as it's seen from behind, so the front is its mirror image. Games are saved in the browser, earned windows included, but a browser that's killed can lose its last minute of moves. "How to play" lists the keys.
@@ -26,7 +27,7 @@ The focus follows the keyboard. Take down a sampler or paper it over by key, and
 
 ## The rules, and how they're kept
 
-A picture *fits* if it has as many crosses of each color as the real one, and sewing it would show the same strands in the windows.
+A picture *fits* if it has as many crosses of each color as the real one, and sewing it would show the same strands in the windows. A color fits if that's so of its own crosses and strands.
 
 These are proved, for every call that returns:
 

@@ -90,7 +90,7 @@ test "a player whose chart fits is told so, and isn't told to tear or guess" {
   expect tab.texts(css(".earned")) == ["Every square right", "Right with a tear to spare"]
 }
 
-test "a player who runs out of forced crosses with some still missing is told to tear or guess" {
+test "a player who runs out of forced crosses with some still missing is told what to do" {
   tab = open_tab("/")
   tab.click("What's forced?")
   while tab.is_visible("Chart it") {
@@ -99,7 +99,18 @@ test "a player who runs out of forced crosses with some still missing is told to
   }
 
   expect headline(tab) == ["No other forced cross was found."] and tallies(tab) == ["8/16", "2/3"]
-  expect reason(tab) == ["To go further, tear a window if you have one left, or make a guess."]
+  expect reason(tab) == ["To go further, tear a window or finish any chart that fits."]
+}
+
+test "with tears left and nothing forced, the hint doesn't speak of a guess" {
+  tab = open_tab("/")
+  tear_at(tab, "B4")
+  chart_the_duckling(tab)
+  tab.click("D6")
+  tab.click("What's forced?")
+  expect headline(tab) == ["No other forced cross was found."] and tab.is_visible("2 left")
+  expect reason(tab) == ["To go further, tear a window or finish any chart that fits."]
+  expect not tab.has_text(css(".note"), "guess")
 }
 
 test "a hint that's asked for with a tear in hand is shown, and tears nothing" {

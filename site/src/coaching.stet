@@ -46,7 +46,9 @@ pub fn next_step(evidence: Evidence, charted: Picture, tears_left: Int) -> Text 
   if evidence.skeins.all(
     skein => charted.count((_, floss) => floss == skein.floss) >= skein.crosses
   ) {
-    return "Your chart has crosses enough, but it doesn't fit the thread. Check the counts between the numbers."
+    misfits = evidence.skeins.filter(skein => not evidence.fits_color(charted, skein))
+    colors = wording.colors(misfits.map(skein => skein.floss))
+    return "Your chart has crosses enough, but it doesn't fit the thread in {colors}. Check the counts between the numbers."
   }
 
   counting =

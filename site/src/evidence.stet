@@ -138,6 +138,13 @@ pub fn Evidence.fits(self, picture: Picture) -> Bool {
     and observe(picture, @size, @stitcher, @windows) == self
 }
 
+// Whether one of its colors would, whatever the others are like.
+pub fn Evidence.fits_color(self, picture: Picture, skein: Skein) -> Bool {
+  picture.count((_, floss) => floss == skein.floss) == skein.crosses
+    and strands_shown(picture, skein.floss, @stitcher, @windows)
+      == @strands.filter(strand => strand.floss == skein.floss)
+}
+
 // The test isn't so strict that it turns away the picture that the evidence came from.
 pub proof fn a_picture_fits_itself(
   picture: Picture,

@@ -1,4 +1,4 @@
-import ./helpers { Trial, at }
+import ./helpers { Spot, Trial, at, picture_of }
 import ./patterns { read_pattern }
 import ./thread { crosses_of }
 import ./windows { touches }
@@ -32,6 +32,39 @@ test "another picture fits only if it looks the same through the windows" {
   expect not evidence.fits(read_pattern("r..r. ..... ..... ..... r...r"))
   expect not evidence.fits(read_pattern("r...r ..... ..... ..... r..rr"))
   expect not evidence.fits(read_pattern("r...r ..... ..... ..... r....r"))
+}
+
+test "a color fits by its own count and strands, whatever the others are like" {
+  evidence = observe(read_pattern("r...r ..b.. ..... ..... r...r"), 5, :ada, [at("C4")])
+  (pattern, fitting) = each(
+    ("r...r ..b.. ..... ..... r...r", "red blue"),
+    ("r...r ..... ..... ..... r...r", "red"),
+    ("r...r ..... ..b.. ..... r...r", "red"),
+    ("r..r. ..b.. ..... ..... r...r", "blue"),
+
+    // The extra blue cross shows nowhere, so only the count is against it.
+    ("rb..r ..b.. ..... ..... r...r", "red"),
+  )
+  skeins = evidence.skeins.filter(skein => evidence.fits_color(read_pattern(pattern), skein))
+  expect skeins.map(skein => skein.floss.label).join(" ") == fitting
+}
+
+// So the advice always has a color to name.
+test "a chart in the sampler's colors fits just when each color does" (
+  trial: Trial,
+  one: Spot,
+  other: Spot,
+) {
+  evidence = trial.evidence()
+  var cells = trial.cells
+  cells.swap(one, other)
+  charted = picture_of(cells, 6)
+  expect evidence.fits(charted) == evidence.skeins.all(skein => evidence.fits_color(charted, skein))
+  for skein in evidence.skeins {
+    if crosses_of(charted, skein.floss, :rows) == crosses_of(trial.picture(), skein.floss, :rows) {
+      expect evidence.fits_color(charted, skein)
+    }
+  }
 }
 
 test "every pin is on the cross that it names" (trial: Trial) {

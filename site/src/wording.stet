@@ -12,6 +12,13 @@ fn crosses(count: Int, floss: Floss) -> Text {
   count.with_noun("{floss.label} cross", "{floss.label} crosses")
 }
 
+// A list such as "gold, gray and black".
+pub fn colors(flosses: [Floss]) -> Text {
+  labels = flosses.map(floss => floss.label)
+  if labels.size <= 2 { return labels.join(" and ") }
+  "{labels[..labels.size - 1].join(", ")} and {labels[labels.size - 1]}"
+}
+
 fn span(stretch: Stretch) -> Text {
   match (stretch.after, stretch.before) {
     (some(after), some(before)) => "Between crosses {after} and {before}"

@@ -8,6 +8,11 @@ test "a guess gives its odds" {
   expect reason(:likely(guess), :ada, 0).starts_with("It's in 27 of 40 trial charts")
 }
 
+test "colors are listed as in a sentence" {
+  expect colors([:rust]) == "orange" and colors([:weld, :rust]) == "gold and orange"
+  expect colors([:rust, :weld, :woad, :soot]) == "orange, gold, blue and black"
+}
+
 test "a search that gave up doesn't tell the player to guess" {
   expect headline(:undecided) == "This is too tangled to tell."
   expect reason(:undecided, :ada, 0).starts_with("Some cross may still be forced.")

@@ -64,7 +64,7 @@ pub fn judge(evidence: Evidence) -> Verdict {
 }
 
 // Looks for a picture that fits, and differs from this one in that square.
-fn find_rival(
+pub fn find_rival(
   picture: Picture,
   square: Square,
   search: Search,

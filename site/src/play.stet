@@ -8,6 +8,7 @@ import ./doubt { Verdict, judge }
 import ./evidence { Evidence }
 import ./game { Chart, Game, Mark, crosses_in, wrong_squares }
 import ./samplers { Sampler }
+import ./signs { Placings, place_colors }
 import ./stroke { Stroke }
 
 pub type Tool = tear | pencil(Mark)
@@ -18,6 +19,7 @@ var is_tearing = false
 var chosen_mark: Mark? = none
 var stroke: Stroke? = none
 var judged_ahead: (Evidence, Verdict)? = none
+var placed_ahead: (Evidence, Placings)? = none
 
 pub live album = @saved.value
 pub live sampler = @album.sampler()
@@ -67,6 +69,22 @@ task judge_ahead {
 
   seen = copy @evidence
   @judged_ahead = await worker.run(() => (seen, judge(seen)))
+}
+
+// The same goes for the signs on the pencils. They have a task of their own, so that they never wait
+// for a slow verdict.
+pub live placings = if @placed_ahead is some((seen, found)) and seen == @evidence {
+  found
+} else {
+  place_colors(@evidence)
+}
+
+task place_ahead {
+  run while not @game.is_turned
+  restart on @evidence
+
+  seen = copy @evidence
+  @placed_ahead = await worker.run(() => (seen, place_colors(seen)))
 }
 
 fn change_game(change: fn(edit Game)) {

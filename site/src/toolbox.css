@@ -12,6 +12,9 @@
   border-radius: 4px;
 }
 
+.tick { stroke-width: 3.5 }
+.question { font-family: system-ui, sans-serif; font-size: 1.1rem; font-weight: 700; line-height: 1 }
+
 .swatch.bare { background: #d3b383; color: #4a3518 }
 
 .tally {

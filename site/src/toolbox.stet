@@ -3,6 +3,7 @@ import icons { Icon }
 import ./evidence { Skein }
 import ./game { Mark }
 import ./play
+import ./signs
 import ./stitcher_card { CrossDiagram }
 
 pub view Toolbox() {
@@ -52,14 +53,25 @@ pub view Toolbox() {
 
 view ColoredPencil(skein: Skein) {
   live count = play.charted.count((_, floss) => floss == skein.floss)
+  live is_full = @count == skein.crosses
+
+  // Only a full color reads the placings, which may have to be found on the spot.
+  live is_done = @is_full and signs.is_done(skein.floss, play.charted, play.placings, play.verdict)
+  live ending = if @is_done { ", done" } else if @is_full { ", not done" } else { "" }
 
   <Pencil
     mark={:cross(skein.floss)}
     aria-label="Pencil for {skein.floss.label}"
-    aria-description="{@count} of {skein.crosses} charted"
+    aria-description="{@count} of {skein.crosses} charted{@ending}"
   >
     <span class="swatch" style.background-color={skein.floss.color} style.color={skein.floss.ink}>
-      <Icon name={if @count == skein.crosses { icons.check } else { icons.x }}/>
+      if @is_done {
+        <Icon class="tick" name={icons.check}/>
+      } else if @is_full {
+        <span class="question">"?"</span>
+      } else {
+        <Icon name={icons.x}/>
+      }
     </span>
     <span class="tally" class.over={@count > skein.crosses}>
       <span class="name">"{skein.floss.label} "</span>

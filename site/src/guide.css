@@ -24,6 +24,8 @@ details p { margin-bottom: 0.5rem }
 .symbols { display: flex; align-items: center; justify-content: center; aspect-ratio: 1 }
 .symbols :global(svg) { width: 50%; height: auto; color: #5a4120 }
 .stars :global(svg) { width: 28%; fill: #e8b11a }
+.signs { gap: 10%; color: #5a4120; font: 700 2rem system-ui, sans-serif }
+.signs :global(svg) { width: 36%; stroke-width: 3.5 }
 .rule { fill: none; stroke: #4a351866; stroke-width: 3 }
 .ridge { stroke: #2f62a8; stroke-width: 9; stroke-dasharray: 18 14 }
 .box { fill: #fffaf066; stroke: var(--wall); stroke-width: 12 }

@@ -34,6 +34,13 @@ pub view Guide(on.close) {
       </p>
     </section>
     <section>
+      <div class="picture symbols signs" aria-hidden="true"><Icon name={icons.check}/>"?"</div>
+      <p>
+        <strong>"A tick means that a color is done. "</strong>
+        "Its pencil is ticked once it has all its crosses, in the only squares that the thread allows, and you'll never have to move them. A question mark means that it has its full number, but either a cross is misplaced or the thread you can see doesn't settle it yet. The signs aren't hints, and cost no star."
+      </p>
+    </section>
+    <section>
       <InDoubt/>
       <p>
         <strong>"You never have to guess. "</strong>

@@ -50,6 +50,19 @@ test "the guide says how each star is earned" {
   }
 }
 
+test "the guide explains the signs on the pencils" {
+  tab = open_tab("/")
+  tab.click("How to play")
+  for words in [
+    "A tick means that a color is done",
+    "A question mark means that it has its full number",
+    "the thread you can see doesn't settle it yet",
+    "The signs aren't hints, and cost no star",
+  ] {
+    expect tab.has_text(css(".guide"), words)
+  }
+}
+
 test "the guide explains the verdict and earned tears" {
   tab = open_tab("/")
   tab.click("How to play")

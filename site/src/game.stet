@@ -4,6 +4,7 @@ import ./backs { is_on_cloth }
 import ./cloth { Floss, Picture, Square, all_squares }
 import ./doubt { Verdict, is_in_doubt, is_papered, judge }
 import ./samplers { Caption, Sampler }
+import ./signs { are_alike_in, is_done, place_colors }
 
 // A dot is the player's own note that a square has no cross. It counts the same as a blank.
 pub type Mark = cross(Floss) | dot
@@ -279,6 +280,23 @@ pub proof fn no_one_is_left_guessing(game: Game, sampler: Sampler) {
             game.can_tear(sampler, square, verdict: verdict)
           }
         }
+    }
+  }
+}
+
+// A ticked color is charted just as it was sewn, so none of its crosses ever has to be moved.
+pub proof fn ticks_are_true(game: Game, sampler: Sampler, charted: Picture, floss: Floss) {
+  require is_on_cloth(sampler.picture(), sampler.size())
+  claim if sampler.evidence(game.torn) returns evidence {
+    if place_colors(evidence) returns placings {
+      if judge(evidence) returns judged {
+        if evidence.fits(charted) returns fits {
+          verdict: Verdict? = if fits { judged } else { none }
+          if is_done(floss, charted, placings, verdict) {
+            are_alike_in(floss, charted, sampler.picture())
+          }
+        }
+      }
     }
   }
 }

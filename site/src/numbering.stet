@@ -65,6 +65,15 @@ pub proof fn counted_along(squares: [Square], picture: Picture, floss: Floss, ro
   }
 }
 
+// If one picture has all of another's crosses of a color, and no more in all, it has just those.
+pub proof fn none_to_spare(one: Picture, other: Picture, floss: Floss) {
+  require total_of(one, floss) == total_of(other, floss)
+  require every square: Square { one.get(square) != floss or other.get(square) == floss }
+  claim every square: Square { (one.get(square) == floss) == (other.get(square) == floss) }
+
+  counts_agree(one.keys(), other.keys(), square => one.get(square) == floss)
+}
+
 // Two lists with no repeats have the same count, if they both have every item that's counted.
 proof fn counts_agree(first: [Square], second: [Square], is_counted: fn(Square) -> Bool) {
   require first.all_distinct(square => square), second.all_distinct(square => square)

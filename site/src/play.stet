@@ -71,8 +71,8 @@ task judge_ahead {
   @judged_ahead = await worker.run(() => (seen, judge(seen)))
 }
 
-// The same goes for the signs on the pencils. They have a task of their own, so that they never wait
-// for a slow verdict.
+// The same goes for the signs on the pencils. They have a task of their own, so that they never
+// wait for a slow verdict.
 pub live placings = if @placed_ahead is some((seen, found)) and seen == @evidence {
   found
 } else {

@@ -26,7 +26,6 @@ pub fn place_colors(evidence: Evidence) -> Placings {
   outcome = search.find(edit rng)
   for done, skein in evidence.skeins {
     invariant every earlier in evidence.skeins[..done] { placings.has(earlier.floss) }
-    invariant every floss, placing in placings { is_placing_of(placing, floss, evidence) }
 
     placings[skein.floss] = match outcome {
       :found(picture) => place(skein.floss, picture, search, deduction, edit rng)

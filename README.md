@@ -42,16 +42,19 @@ These are proved, for every call that returns:
 - No hint offers a cross that's already charted, or rules out one that isn't.
 - Unless it's too tangled to tell, a verdict gives exactly the squares in doubt, and says that only one chart fits just when there are none. A chart that fits is then the true one. A verdict is worked out from the thread alone, so it's the same for a right chart and a wrong one.
 - With any other verdict, there's a square where a tear can be made. Once the allowance is spent, those are just the squares in doubt, or any that has no window if it's too tangled.
+- A color that's found to be done is charted just as it was sewn, so none of its crosses ever has to be moved. Unless the search gives up on it, a color is done just when every picture that fits has it as it's charted. When only your chart fits, every color has its full number and is done.
 - A tear can't go over the allowance unless the verdict earns it on that square, or be spent on a window that's already there. Any other tear on the cloth is made. A saved game is ignored, and replaced at the next move, if it has two windows in one place. That never happens to one that was played with the sampler's own squares and colors.
 - A move is saved just when the saved game is the one that the player was shown, and it leaves the other samplers' games alone. So a tab that has fallen behind drops its move and catches up.
 - Once the frame is turned, no tear, mark or hint changes the game. Only "Start over" replaces it.
 - A game earns its first star just when it's turned with a true chart, the second when it also counted no hints, and the third when it also has some of its allowance left.
-- Until the frame is turned, two pictures that look the same from behind give the page the same thread, colors, tears and stars, and neither gives it a front, a name or a verse. The hints, the coaching and the back of the frame have nothing else to learn the picture from, since the compiler keeps them from it (see package.stet), unless they go through a saved game's JSON.
+- Until the frame is turned, two pictures that look the same from behind give the page the same thread, colors, tears and stars, and neither gives it a front, a name or a verse. The hints, the signs on the pencils, the coaching and the back of the frame have nothing else to learn the picture from, since the compiler keeps them from it (see package.stet), unless they go through a saved game's JSON.
 
 The proofs stop at those functions. These are only tested:
 
 - That the search comes to an answer. Its work is limited, so that it can't hang the page, and past the limit the hint says that it can't tell. That doesn't happen in a fixed set of real games with scattered tears. On generated samplers of four and six squares a side, with up to three colors and seven windows, the hints and the verdict agree exactly with brute force. A verdict takes many searches, and is too tangled if any of them gives up. Of some 25,000 games with scattered tears, that happened in five, all of the owl.
 - That the page gives a verdict just when the chart fits, that it's the one for the windows that are open, and that the outlines, the tear button and the question before turning all follow it.
+- That the search settles a color or finds it open. If it gives up, a full color shows a question mark, unless only your chart fits. That happened in none of some 57,000 games with scattered tears. On the generated samplers, the ticks agree exactly with brute force.
+- That a pencil shows its tick just when its color is done, for the chart and the windows as they stand, and that the advice names just the colors that don't fit.
 - That a hint's reason is the right one, and that every pinned cross gets a tag.
 - That likely crosses are good bets. At the start of the twelve samplers, at least two in three are right. A hint's odds come from up to 40 trial charts, drawn with a bias toward patches of one color, and aren't exact probabilities.
 - That each sampler has a set of tears that forces every cross and leaves one tear to spare, so all three stars can be earned without guessing at a cross. Finding those tears takes some luck, since they were chosen with the picture in view. Even a player who always tears where the most squares are in doubt often needs earned tears, and so gets two stars, on the hen, the frog and the crab for example.
@@ -69,13 +72,13 @@ It's all in site/src.
 |-|-|
 | cloth, habits, thread | Squares and holes, the stitchers, and sewing |
 | windows, evidence | What shows from behind. Hints are given this, and never the picture |
-| clues, deduction, ways, search, hints, doubt | From the thread to what's forced, likely or in doubt |
+| clues, deduction, ways, search, hints, doubt, signs | From the thread to what's forced, likely, in doubt or done |
 | numbering, backs, proofs/ | What the claims mean by a cross's number and by a picture's back, and the lemmas |
 | patterns, samplers, game, stroke, album | The puzzles, and a player's work on them |
 | wording, coaching, shapes | Sentences and geometry |
 | play, advice, sewing, commands, focus | The page's state |
 | The rest | Views, with their style sheets |
 
-A verdict usually takes 10 to 20 ms, and on the owl it can take a second. So a worker finds it whenever the windows change, and drawing doesn't wait for it. If it's needed before the worker has answered, as when a chart still fits after a tear or a reload, the page finds it on the spot.
+A verdict usually takes 10 to 20 ms, and on the owl it can take a second. So a worker finds it whenever the windows change, and drawing doesn't wait for it. If it's needed before the worker has answered, as when a chart still fits after a tear or a reload, the page finds it on the spot. The same goes for which colors are settled, which has a worker of its own and is needed once a color has its full number. That's quicker, and at worst holds up a tear or a reload of the owl by about a third of a second.
 
 The page uses Stet's look, icons, dialogs, shortcuts and undo. It leaves out extra/zoomable, because a drag on the paper draws and can't also pan, so a phone uses its own pinch zoom. It leaves out widgets/list_keys, which moves along a list and not over a grid, and tooltips and toasts, because advice has to stay in view while you act on it.

@@ -29,40 +29,59 @@ The focus follows the keyboard. Take down a sampler or paper it over by key, and
 
 A picture *fits* if it has as many crosses of each color as the real one, and sewing it would show the same strands in the windows. A color fits if that's so of its own crosses and strands.
 
-These are proved, for every call that returns:
+The rules below are proved of the functions that work out each answer. The proofs don't say that a function always comes to an answer, or that the page shows it rightly.
+
+The thread:
 
 - Each color is one continuous thread, which changes sides at every hole and never goes straight back through the hole that it came from.
 - Every cross gets both of its diagonals in its own color, once each, and nothing else is on the front.
 - Each hole's number and letter name its cross, in the order of the stitcher's route, and its corner.
 - The player is given just those strands and knots on the back that come within the rim of a window.
-- A "forced" or "ruled out" hint is right about every picture that fits, the real one included, whether it comes from a tag, a bare hole, a count or the search. So is the count of crosses between two numbers.
-- "No other forced cross was found" means that there's none: each uncharted cross is missing from some picture that fits, and each charted one is in some picture that fits. Those pictures are checked on every call, by sewing them.
-- "What's forced?" finds that the chart fits just when it does, though such a chart may still be wrong. Its words, which then don't advise a tear or a guess, are only tested.
-- A "likely" cross is in one picture that fits, and comes with a rival that fits without it, which is the player's own chart if that fits. So it's neither impossible nor a forced cross in disguise. This holds because both pictures are checked on every call, by sewing them.
-- No hint offers a cross that's already charted, or rules out one that isn't.
-- Unless it's too tangled to tell, a verdict gives exactly the squares in doubt, and says that only one chart fits just when there are none. A chart that fits is then the true one. A verdict is worked out from the thread alone, so it's the same for a right chart and a wrong one.
-- With any other verdict, there's a square where a tear can be made. Once the allowance is spent, those are just the squares in doubt, or any that has no window if it's too tangled.
-- A color that's found to be done is charted just as it was sewn, so none of its crosses ever has to be moved. Unless the search gives up on it, a color is done just when every picture that fits has it as it's charted. When only your chart fits, every color has its full number and is done.
-- A tear can't go over the allowance unless the verdict earns it on that square, or be spent on a window that's already there. Any other tear on the cloth is made. A saved game is ignored, and replaced at the next move, if it has two windows in one place. That never happens to one that was played with the sampler's own squares and colors.
-- A move is saved just when the saved game is the one that the player was shown, and it leaves the other samplers' games alone. So a tab that has fallen behind drops its move and catches up.
-- Once the frame is turned, no tear, mark or hint changes the game. Only "Start over" replaces it.
-- A game earns its first star just when it's turned with a true chart, the second when it also counted no hints, and the third when it also has some of its allowance left.
-- Until the frame is turned, two pictures that look the same from behind give the page the same thread, colors, tears and stars, and neither gives it a front, a name or a verse. The hints, the signs on the pencils, the coaching and the back of the frame have nothing else to learn the picture from, since the compiler keeps them from it (see package.stet), unless they go through a saved game's JSON.
 
-The proofs stop at those functions. These are only tested:
+Hints:
+
+- A "forced" or "ruled out" hint is right about every picture that fits, the real one included. So is the count of crosses in the lit squares between two numbers.
+- "No other forced cross was found" means that every forced cross is charted, and that no charted cross is ruled out. The pictures that show this are checked on every call, by sewing them.
+- A "likely" cross is neither impossible nor forced: one picture that fits has it, and a rival that fits doesn't. Both are checked on every call, by sewing them. If your own chart is found to fit, it's the rival.
+- No hint offers a cross that's already charted, or rules out one that isn't.
+
+Verdicts and ticks:
+
+- A chart that's found to fit does fit, though it may still be wrong, and the true chart is always found to fit. That every other chart that fits is recognized is only tested.
+- Unless it's too tangled to tell, a verdict gives exactly the squares in doubt. It's the same for a right chart and a wrong one.
+- When the verdict is "Only your chart fits", no square is in doubt, your chart is the true one, and every color is done.
+- A color that's done is charted just as it was sewn, so none of its crosses ever has to be moved. Unless the search gives up on it, a color is done just when every picture that fits has it as it's charted.
+
+Tears, stars and saves:
+
+- You can tear any square that has no window until your allowance is spent. After that, you can tear only where the verdict earns it: on a square in doubt, or on any that has no window if it's too tangled. No tear is spent on a window that's already there.
+- Unless the verdict is "Only your chart fits", a chart that fits always leaves you a square to tear.
+- Once the frame is turned, no tear, mark or hint changes the game.
+- A game earns its first star just when it's turned with a true chart. It then earns the second if it counted no hints, and the third if some of its allowance is left.
+- A move goes into the saved game just when that's the game that you were shown, so a tab that has fallen behind drops its move. A move leaves the other samplers' games alone.
+- A saved game that has two windows in one place is ignored, and replaced at the next move. That never happens to one that was played with the sampler's own squares and colors.
+
+The secret:
+
+- Until the frame is turned, two pictures that look the same from behind give the page the same thread, colors, tears and stars. Neither gives it a front, a name or a verse.
+- The compiler keeps the hints, the signs on the pencils, the advice and the back of the frame from reading the picture (see package.stet). It wouldn't stop code that went through a saved game's JSON.
+
+These are only tested:
 
 - That the search comes to an answer. Its work is limited, so that it can't hang the page, and past the limit the hint says that it can't tell. That doesn't happen in a fixed set of real games with scattered tears. On generated samplers of four and six squares a side, with up to three colors and seven windows, the hints and the verdict agree exactly with brute force. A verdict takes many searches, and is too tangled if any of them gives up. Of some 25,000 games with scattered tears, that happened in five, all of the owl.
 - That the page gives a verdict just when the chart fits, that it's the one for the windows that are open, and that the outlines, the tear button and the question before turning all follow it.
 - That the search settles a color or finds it open. If it gives up, a full color shows a question mark, unless only your chart fits. That happened in none of some 57,000 games with scattered tears. On the generated samplers, the ticks agree exactly with brute force.
 - That a pencil shows its tick just when its color is done, for the chart and the windows as they stand, and that the advice names just the colors that don't fit.
-- That a hint's reason is the right one, and that every pinned cross gets a tag.
+- That a hint's reason and advice are the right ones, that a count names the right two numbers, and that every pinned cross gets a tag.
 - That likely crosses are good bets. At the start of the twelve samplers, at least two in three are right. A hint's odds come from up to 40 trial charts, drawn with a bias toward patches of one color, and aren't exact probabilities.
 - That each sampler has a set of tears that forces every cross and leaves one tear to spare, so all three stars can be earned without guessing at a cross. Finding those tears takes some luck, since they were chosen with the picture in view. Even a player who always tears where the most squares are in doubt often needs earned tears, and so gets two stars, on the hen, the frog and the crab for example.
 - That the page asks only about the player's own windows, and counts the hints that it shows. Nothing stops someone from reading the pictures in the page's source.
 - That linen shows only within a window's true rim, so every strand that crosses it is drawn, and that the ring which aims a tear goes round just that linen. The outlines are read back for every square. The pale torn paper may lie outside the rim.
 - That a tear is made only where its ring is shown, and that a stroke is kept whatever interrupts it, unless the browser cancels the touch or another tab saves.
 - Where the focus goes, and that the key which moves it marks and tears nothing there, even if it's held.
-- The browser's part in saving, and everything that the page draws and says.
+- That only "Start over" replaces a turned game.
+- That a save is written to the browser and read back whole, and that a tab which has fallen behind catches up. The browser has no lock, so if two tabs save within a few milliseconds, one move may be lost.
+- Everything that the page draws and says.
 
 ## The code
 

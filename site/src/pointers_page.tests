@@ -1,18 +1,9 @@
 // What happens when a pointer wanders, or is used together with a key or another pointer.
-import test_tabs { BrowserTab, css, open_blank_tab, open_tab }
+import test_tabs { css, open_blank_tab, open_tab }
 import ./app
-import ./steps { mark_at, tallies, windows }
+import ./steps { mark_at, newest_window, ring, tallies, windows }
 
 with test_tabs
-
-fn ring(tab: BrowserTab) -> Text? {
-  if tab.count(css(".aim")) == 0 { return none }
-  tab.attribute(css(".aim"), "transform")
-}
-
-fn newest_window(tab: BrowserTab) -> Text? {
-  tab.attribute(css("#torn-face g:last-of-type"), "transform")
-}
 
 test "a press tears only where the ring is when it's let go" {
   set_time_limit(120s)

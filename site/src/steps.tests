@@ -4,7 +4,7 @@ import test_tabs { BrowserTab, css, open_blank_tab, wait }
 import ./album { Album }
 import ./cloth { Picture, all_squares }
 import ./game { Game, Mark }
-import ./helpers { squares_at }
+import ./helpers { at, squares_at }
 import ./samplers { Sampler }
 import ./shapes { middle_of }
 
@@ -19,6 +19,24 @@ pub fn tear_at(tab: BrowserTab, name: Str) {
 }
 
 pub fn windows(tab: BrowserTab) -> Int { tab.count(css("#torn-face .tear")) }
+
+pub fn ring(tab: BrowserTab) -> Text? {
+  if tab.count(css(".aim")) == 0 { return none }
+  tab.attribute(css(".aim"), "transform")
+}
+
+pub fn newest_window(tab: BrowserTab) -> Text? {
+  tab.attribute(css("#torn-face g:last-of-type"), "transform")
+}
+
+// What `ring` and `newest_window` give for this square.
+pub fn place_of(name: Str) -> Text { "translate({middle_of(at(name)).text()})" }
+
+// Clicks wherever the mouse is, without moving it.
+pub fn click_in_place(tab: BrowserTab) {
+  tab.pointer_down()
+  tab.pointer_up()
+}
 
 pub fn tallies(tab: BrowserTab) -> List<Text> { tab.texts(css(".tally b")) }
 

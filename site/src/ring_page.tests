@@ -1,5 +1,6 @@
 // A tear is made only on the square whose ring the player was shown.
-import test_tabs { open_tab, wait }
+import random
+import test_tabs { BrowserTab, open_tab, wait }
 import ./app
 import ./steps { click_in_place, newest_window, place_of, ring, windows }
 
@@ -17,4 +18,41 @@ test "the ring follows a scroll, and a click tears where it is" {
   expect aimed == place_of("C4")
   for target in ["Tear a window", "B4"] { tab.click(target) }
   expect windows(tab) == 3 and newest_window(tab) == place_of("B4")
+}
+
+// What can part the ring from the mouse, or bring the two together.
+type Disturbance = point | scroll | resize | arrow | refocus
+
+fn disturb(tab: BrowserTab, edit rng: random.Rng) {
+  name = ["B3", "C3", "E3", "B4", "C4", "E4"][rng.below(6)]
+  match Disturbance.all[rng.below(Disturbance.all.size)] {
+    :point => tab.hover(name)
+    :scroll => tab.scroll_by(name, 0, [-100.0, 100.0][rng.below(2)])
+    :resize => tab.resize([1100, 1280][rng.below(2)], [700, 800][rng.below(2)])
+    :arrow => tab.press(["left", "right", "up", "down"][rng.below(4)])
+    :refocus => tab.focus(name)
+  }
+
+  wait([0ms, 1s][rng.below(2)])
+}
+
+test "whatever came before, a click tears just where the ring was, or nowhere" {
+  set_time_limit(120s)
+  tab = open_tab("/")
+  var rng = random.new(each(1, 2)), tears = 0
+  for _ in 0..15 {
+    tab.store(:local, "samplers", none)
+    tab.press_in("C3", "escape")
+    tab.press("t")
+    tab.hover("C3")
+    for _ in 0..=rng.below(3) { disturb(tab, edit rng) }
+    aimed = ring(tab)
+    click_in_place(tab)
+    if windows(tab) > 1 {
+      expect windows(tab) == 2 and newest_window(tab) == aimed
+      tears += 1
+    }
+  }
+
+  expect tears >= 5
 }

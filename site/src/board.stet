@@ -5,14 +5,12 @@ import ./backing { Backing }
 import ./cloth { Square, all_squares }
 import ./clues { Clue, stretch_around }
 import ./coaching
+import ./cursor
 import ./focus
 import ./markings { Doubts, Marks, Tags }
 import ./play
 import ./shapes { full_width, margin, middle_of, ragged_path, squares_path, view_box }
 import ./wording
-
-// The square that the pointer or the keyboard was last on.
-var cursor: Square? = none
 
 // For this many milliseconds after a tear, a press is taken as the rest of a double click.
 const settling_time = 400.0
@@ -21,10 +19,13 @@ var torn_at = -settling_time
 // The pointer that began the latest stroke.
 var pencil_holder = 0
 
+// The square that the latest press may tear.
+var aimed: Square? = none
+
 // A hint that speaks of lit squares keeps them lit, wherever the cursor is.
 live stretch: Clue? = if advice.stretch.is_empty()
     and play.floss is some(floss)
-    and @cursor is some(square) {
+    and cursor.square is some(square) {
   stretch_around(play.evidence, play.charted, floss, square)
 } else {
   none
@@ -47,7 +48,7 @@ pub view Board() {
       <Example tag={tag}/>
     }
     <Tags tags={play.tags} charted={play.charted} size={@size}/>
-    if play.tool == :tear and @cursor is some(square) and play.can_tear(square) {
+    if play.tool == :tear and cursor.square is some(square) and play.can_tear(square) {
       <path
         class="aim"
         d={ragged_path(square, :core)}
@@ -66,17 +67,17 @@ view Squares(size: Int) {
   var tab_stop = Square { column: 0, row: 0 }
 
   <div
+    id={cursor.grid_id}
     class="squares"
     class.tearing={play.tool == :tear}
     role="group"
     aria-label="The back of the sampler"
     style.inset="{100.0 * F64(margin) / F64(full_width(size))}%"
     style.--size={size}
-    on.pointermove={follow(event, size)}
+    on.pointermove={follow(event)}
     on.pointerup={if not is_stray(event) { play.finish_stroke() }}
     on.pointercancel={if not is_stray(event) { play.cancel_stroke() }}
-    // A finger or a pen leaves as it's lifted, before its click comes.
-    on.pointerleave={if not event.touch and not event.pen { @cursor = none }}
+    on.pointerleave={cursor.lose_pointer(event)}
     on.contextmenu.prevent={}
   >
     for square in all_squares(size) key square.name() {
@@ -93,7 +94,7 @@ view Squares(size: Int) {
         on.keydown={step(event, square, size)}
         on.focus={
           @tab_stop = square
-          @cursor = square
+          cursor.move_to(square)
         }
       ></button>
     }
@@ -107,28 +108,20 @@ fn is_stray(event: PointerEvent) -> Bool { play.is_drawing and event.id != @penc
 fn press(event: PointerEvent, square: Square) {
   if is_stray(event) { return }
   @pencil_holder = event.id
-  @cursor = square
+
+  // A mouse tears only where the ring already was. Elsewhere its press just brings the ring.
+  @aimed = if event.touch or event.pen or cursor.square == square { square } else { none }
+  cursor.move_to(square)
   :pencil(mark) = play.tool else return
   if event.time_stamp - @torn_at < settling_time { return }
   if event.button == 0 { play.begin_stroke(square, mark) }
   if event.button == 2 { play.begin_stroke(square, :dot) }
 }
 
-fn follow(event: PointerEvent, size: Int) {
+fn follow(event: PointerEvent) {
   if is_stray(event) { return }
-  if not (0.0 <= event.x < event.width and 0.0 <= event.y < event.height) {
-    @cursor = none
-    return
-  }
-
-  square = Square {
-    column: (event.x / event.width * F64(size)).floor().to_int_clamped(0, size - 1),
-    row: (event.y / event.height * F64(size)).floor().to_int_clamped(0, size - 1),
-  }
-
-  if @cursor == square { return }
-  @cursor = square
-  play.extend_stroke(square)
+  cursor.follow_pointer(event)
+  if cursor.square is some(square) { play.extend_stroke(square) }
 }
 
 // A pointer has made its stroke by now, so only a click that comes from a key makes one here.
@@ -144,11 +137,12 @@ fn click(event: PointerEvent, square: Square) {
 // that was pressed gets the click even if the pointer has slid away, and a key's goes to the focus.
 fn tear(event: PointerEvent, square: Square) {
   is_from_key = focus.is_from_key(event)
-  if @cursor == square or (is_from_key and @cursor is none) {
+  if not is_from_key and @aimed != square { return }
+  if cursor.square == square or (is_from_key and cursor.square is none) {
     play.tear(square)
     @torn_at = event.time_stamp
   } else if is_from_key {
-    @cursor = square
+    cursor.move_to(square)
   }
 }
 

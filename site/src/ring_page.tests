@@ -23,36 +23,38 @@ test "the ring follows a scroll, and a click tears where it is" {
 // What can part the ring from the mouse, or bring the two together.
 type Disturbance = point | scroll | resize | arrow | refocus
 
-fn disturb(tab: BrowserTab, edit rng: random.Rng) {
+fn disturb(tab: BrowserTab, disturbance: Disturbance, edit rng: random.Rng) {
   name = ["B3", "C3", "E3", "B4", "C4", "E4"][rng.below(6)]
-  match Disturbance.all[rng.below(Disturbance.all.size)] {
+  match disturbance {
     :point => tab.hover(name)
     :scroll => tab.scroll_by(name, 0, [-100.0, 100.0][rng.below(2)])
     :resize => tab.resize([1100, 1280][rng.below(2)], [700, 800][rng.below(2)])
     :arrow => tab.press(["left", "right", "up", "down"][rng.below(4)])
     :refocus => tab.focus(name)
   }
-
-  wait([0ms, 1s][rng.below(2)])
 }
 
 test "whatever came before, a click tears just where the ring was, or nowhere" {
   set_time_limit(120s)
   tab = open_tab("/")
-  var rng = random.new(each(1, 2)), tears = 0
+  var rng = random.new(each(1, 2))
   for _ in 0..15 {
     tab.store(:local, "samplers", none)
-    tab.press_in("C3", "escape")
-    tab.press("t")
+    for key in ["escape", "t"] { tab.press_in("C3", key) }
     tab.hover("C3")
-    for _ in 0..=rng.below(3) { disturb(tab, edit rng) }
+    var is_led_by_mouse = true
+    for _ in 0..=rng.below(3) {
+      disturbance = Disturbance.all[rng.below(Disturbance.all.size)]
+      disturb(tab, disturbance, edit rng)
+      if disturbance is :point | :arrow | :refocus { is_led_by_mouse = disturbance == :point }
+    }
+
+    // Without a pause, the click may come before the ring has caught up with the paper.
+    has_paused = rng.below(2) == 0
+    if has_paused { wait(100ms) }
     aimed = ring(tab)
     click_in_place(tab)
-    if windows(tab) > 1 {
-      expect windows(tab) == 2 and newest_window(tab) == aimed
-      tears += 1
-    }
+    if is_led_by_mouse and has_paused and aimed is not none { expect windows(tab) == 2 }
+    if windows(tab) > 1 { expect windows(tab) == 2 and newest_window(tab) == aimed }
   }
-
-  expect tears >= 5
 }

@@ -7,16 +7,17 @@
 
 .squares button {
   all: unset;
-  border-radius: 4px;
   cursor: pointer;
   -webkit-tap-highlight-color: transparent;
 }
 
-.squares button:focus-visible { outline: 3px solid var(--wall); outline-offset: -2px }
+/* A button with round corners couldn't be pressed there, so its outlines are drawn on this. */
+.squares button::after { content: ""; display: block; height: 100%; border-radius: 4px }
+.squares button:focus-visible::after { outline: 3px solid var(--wall); outline-offset: -2px }
 .tearing button { cursor: crosshair }
 
 @media (hover: hover) {
-  .squares:not(.tearing) button:hover { box-shadow: inset 0 0 0 2px #33281c99 }
+  .squares:not(.tearing) button.hovered::after { box-shadow: inset 0 0 0 2px #33281c99 }
 }
 
 .aim {

@@ -62,6 +62,8 @@ pub view Board() {
   }
 }
 
+// Within a pixel of a line, the browser may pick the button across it. So a button's own square is
+// only for keys, and a pointer's always comes from the cursor.
 view Squares(size: Int) {
   // The Tab key stops at just this square, and the arrows move it.
   var tab_stop = Square { column: 0, row: 0 }
@@ -84,13 +86,15 @@ view Squares(size: Int) {
       <button
         id={focus.square_id(square)}
         class="plain"
+        class.hovered={cursor.hovered == square}
         tabindex={if square == @tab_stop { 0 } else { -1 }}
         aria-label={square.name()}
         aria-description={wording.square(square, play.chart, play.tags, play.doubtful)}
-        on.pointerdown={press(event, square)}
+        on.pointerdown={press(event)}
         // With this, the button goes on hearing a pointer that's dragged off the board.
         on.pointermove={}
-        on.click={click(event, square)}
+        on.mousedown={if cursor.square != square { focus_cursor_instead(event) }}
+        on.click={if focus.is_from_key(event) { press_by_key(event, square) } else { click(event) }}
         on.keydown={step(event, square, size)}
         on.focus={
           @tab_stop = square
@@ -105,13 +109,15 @@ view Squares(size: Int) {
 fn is_stray(event: PointerEvent) -> Bool { play.is_drawing and event.id != @pencil_holder }
 
 // The second button makes dots, whichever pencil is in hand.
-fn press(event: PointerEvent, square: Square) {
+fn press(event: PointerEvent) {
   if is_stray(event) { return }
   @pencil_holder = event.id
+  ringed = cursor.square
+  cursor.follow_pointer(event)
 
   // A mouse tears only where the ring already was. Elsewhere its press just brings the ring.
-  @aimed = if event.touch or event.pen or cursor.square == square { square } else { none }
-  cursor.move_to(square)
+  @aimed = if event.touch or event.pen or cursor.square == ringed { cursor.square } else { none }
+  square = cursor.square else return
   :pencil(mark) = play.tool else return
   if event.time_stamp - @torn_at < settling_time { return }
   if event.button == 0 { play.begin_stroke(square, mark) }
@@ -124,26 +130,29 @@ fn follow(event: PointerEvent) {
   if cursor.square is some(square) { play.extend_stroke(square) }
 }
 
-// A pointer has made its stroke by now, so only a click that comes from a key makes one here.
-fn click(event: PointerEvent, square: Square) {
+fn focus_cursor_instead(event: PointerEvent) {
+  event.prevent_default()
+  if cursor.square is some(square) { focus.go_to(square) }
+}
+
+// A pencil has made its stroke by now. A click comes even if the pointer has slid away, and a tear
+// can't be taken back, so the ring has to be where the press began.
+fn click(event: PointerEvent) {
+  square = @aimed.take() else return
+  if play.tool == :tear and cursor.square == square { tear(event, square) }
+}
+
+fn press_by_key(event: PointerEvent, square: Square) {
   match play.tool {
-    :tear => tear(event, square)
-    :pencil(mark) if focus.is_from_key(event) => play.toggle(square, mark)
-    else => return
+    :pencil(mark) => play.toggle(square, mark)
+    :tear if cursor.square == square or cursor.square is none => tear(event, square)
+    :tear => cursor.move_to(square)
   }
 }
 
-// A tear can't be taken back, so it's never made while the ring shows somewhere else. The square
-// that was pressed gets the click even if the pointer has slid away, and a key's goes to the focus.
 fn tear(event: PointerEvent, square: Square) {
-  is_from_key = focus.is_from_key(event)
-  if not is_from_key and @aimed != square { return }
-  if cursor.square == square or (is_from_key and cursor.square is none) {
-    play.tear(square)
-    @torn_at = event.time_stamp
-  } else if is_from_key {
-    cursor.move_to(square)
-  }
+  play.tear(square)
+  @torn_at = event.time_stamp
 }
 
 fn step(event: KeyEvent, from: Square, size: Int) {

@@ -11,9 +11,12 @@ pub var square: Square? = none
 // Where a mouse or a pen is in the window, for as long as the cursor goes by it.
 var hover: Point? = none
 
+pub live hovered: Square? = if @hover is none { none } else { @square }
+
 pub fn follow_pointer(event: PointerEvent) {
-  @square = square_at(event.x / event.width, event.y / event.height)
-  @hover = if event.touch { none } else { Point { x: event.client_x, y: event.client_y } }
+  point = Point { x: event.client_x, y: event.client_y }
+  @square = square_at(point, page.rect(page.id_selector(grid_id)))
+  @hover = if event.touch { none } else { point }
 }
 
 // A finger or a pen leaves as it's lifted, before its click comes, so the cursor stays for that.
@@ -32,15 +35,15 @@ pub fn move_to(focused: Square) {
 task follow_paper {
   run while @hover is not none
 
-  await page.watch_rect(page.id_selector(grid_id), box => {
-    if box is some(grid) and @hover is some(point) {
-      @square = square_at((point.x - grid.x) / grid.width, (point.y - grid.y) / grid.height)
-    }
+  await page.watch_rect(page.id_selector(grid_id), grid => {
+    if @hover is some(point) { @square = square_at(point, grid) }
   })
 }
 
-// `across` and `down` go from 0 to 1 over the grid.
-fn square_at(across: F64, down: F64) -> Square? {
+// Nothing else says which square a point of the window belongs to.
+fn square_at(point: Point, drawn: Rect?) -> Square? {
+  grid = try drawn
+  (across, down) = ((point.x - grid.x) / grid.width, (point.y - grid.y) / grid.height)
   if not (0.0 <= across < 1.0 and 0.0 <= down < 1.0) { return none }
   size = play.evidence.size
   Square {

@@ -57,20 +57,19 @@ test "a point of any square is that square's, for a pencil, a finger, the focus 
   var rng = random.new(window_width)
   for i, sampler in samplers {
     new_game(tab, i + 1)
-
-    // A point just inside the grid's own edge might be taken for the margin's by the test's
-    // browser.
     size = sampler.size()
-    square = Square { column: 1 + rng.below(size - 2), row: 1 + rng.below(size - 2) }
+    square = Square { column: rng.below(size), row: rng.below(size) }
     (grid, name) = (css(".squares"), square.name())
     width = tab.bounding_box(grid).width / F64(size)
     x = F64(square.column) * width + depth(width, edit rng)
     y = F64(square.row) * width + depth(width, edit rng)
 
     tab.point_at(grid, x, y)
+    expect tab.name_of(css(".hovered")) == name
     click_in_place(tab)
     expect tab.count(css(".chip")) == 1 and mark_at(tab, name) != "blank" and tab.is_focused(name)
 
+    wait(1s)
     tab.finger_down(grid, x, y)
     tab.finger_up()
     expect tab.count(css(".chip")) == 0

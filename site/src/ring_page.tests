@@ -1,8 +1,9 @@
 // A tear is made only on the square whose ring the player was shown.
 import random
-import test_tabs { BrowserTab, open_tab, wait }
+import test_tabs { BrowserTab, css, open_tab, wait }
 import ./app
-import ./steps { click_in_place, newest_window, place_of, ring, windows }
+import ./samplers { samplers }
+import ./steps { click_in_place, newest_window, open_game, place_of, ring, windows }
 
 with test_tabs
 
@@ -18,6 +19,26 @@ test "the ring follows a scroll, and a click tears where it is" {
   expect aimed == place_of("C4")
   for target in ["Tear a window", "B4"] { tab.click(target) }
   expect windows(tab) == 3 and newest_window(tab) == place_of("B4")
+}
+
+test "with the mouse off the paper, the first key shows the ring and the second tears" {
+  tab = open_game(samplers[0], "B4 D6", samplers[0].picture())
+  key = each("enter", "space")
+  for _ in 0..2 { tab.click("A1") }
+  tab.hover(css("h1"))
+  for pressed in ["t", key] { tab.press(pressed) }
+  expect windows(tab) == 3 and ring(tab) == place_of("A1")
+  tab.press(key)
+  expect windows(tab) == 4 and newest_window(tab) == place_of("A1")
+}
+
+test "a square that was reached by the keys has the ring, and one Enter tears it" {
+  tab = open_tab("/")
+  tab.focus("A1")
+  for key in ["down", "down", "down", "t"] { tab.press(key) }
+  expect ring(tab) == place_of("A4")
+  tab.press("enter")
+  expect windows(tab) == 2 and newest_window(tab) == place_of("A4")
 }
 
 // What can part the ring from the mouse, or bring the two together.

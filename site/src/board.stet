@@ -98,7 +98,7 @@ view Squares(size: Int) {
         on.keydown={step(event, square, size)}
         on.focus={
           @tab_stop = square
-          cursor.move_to(square)
+          cursor.follow_focus(square)
         }
       ></button>
     }
@@ -142,11 +142,12 @@ fn click(event: PointerEvent) {
   if play.tool == :tear and cursor.square == square { tear(event, square) }
 }
 
+// A key that finds the ring elsewhere, or out of sight, just brings it to the focus.
 fn press_by_key(event: PointerEvent, square: Square) {
   match play.tool {
     :pencil(mark) => play.toggle(square, mark)
-    :tear if cursor.square == square or cursor.square is none => tear(event, square)
-    :tear => cursor.move_to(square)
+    :tear if cursor.is_shown_on(square) => tear(event, square)
+    :tear => cursor.show_on(square)
   }
 }
 

@@ -1,6 +1,7 @@
 // The square that a pointer or the keyboard was last on, which is where the ring is drawn.
 import page { Rect }
 import ./cloth { Square }
+import ./focus
 import ./play
 import ./shapes { Point }
 
@@ -21,14 +22,31 @@ pub fn follow_pointer(event: PointerEvent) {
 
 // A finger or a pen leaves as it's lifted, before its click comes, so the cursor stays for that.
 pub fn lose_pointer(event: PointerEvent) {
+  if @hover is not none and not event.touch and not event.pen { @square = none }
   @hover = none
-  if not event.touch and not event.pen { @square = none }
 }
 
-pub fn move_to(focused: Square) {
-  if @square == focused { return }
-  @square = focused
+// A press gives the focus to the cursor's own square, and the cursor still goes by that pointer.
+pub fn follow_focus(focused: Square) {
+  if @square != focused { move_to(focused) }
+}
+
+fn move_to(place: Square) {
+  @square = place
   @hover = none
+}
+
+// Whether the cursor is on this square, with the square's middle in the window.
+pub fn is_shown_on(place: Square) -> Bool {
+  if @square != place { return false }
+  box = page.rect(page.id_selector(focus.square_id(place))) else return false
+  (width, height) = Window.size()
+  0.0 <= box.x + box.width / 2.0 <= F64(width) and 0.0 <= box.y + box.height / 2.0 <= F64(height)
+}
+
+pub fn show_on(place: Square) {
+  move_to(place)
+  Window.scroll_into_view(focus.square_id(place))
 }
 
 // A scroll or a resize puts another square under a pointer that hasn't moved.

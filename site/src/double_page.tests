@@ -1,9 +1,10 @@
 // The second half of a double click or tap lands on whatever the first half uncovered.
+import random
 import test_tabs { BrowserTab, css, open_tab, wait }
 import ./app
 import ./samplers { samplers }
 import ./shapes { Point }
-import ./steps { mark_at, open_game, tallies, verdict }
+import ./steps { click_in_place, mark_at, open_game, tallies, verdict }
 
 with test_tabs
 
@@ -12,11 +13,20 @@ fn middle(tab: BrowserTab, target: Str) -> Point {
   Point { x: box.x + box.width / 2.0, y: box.y + box.height / 2.0 }
 }
 
-// Taps a point of the window, which has to be on the grid.
-fn tap_grid(tab: BrowserTab, point: Point) {
-  grid = tab.bounding_box(css(".squares"))
-  tab.finger_down(css(".squares"), point.x - grid.x, point.y - grid.y)
-  tab.finger_up()
+type Hand = mouse | finger
+
+// Clicks or taps a point of the window, whatever is there.
+fn press_at(tab: BrowserTab, hand: Hand, point: Point) {
+  top = if tab.count(css("dialog[open]")) > 0 { css("dialog[open]") } else { css("html") }
+  box = tab.bounding_box(top)
+  (x, y) = (point.x - box.x, point.y - box.y)
+  if hand == :finger {
+    tab.finger_down(top, x, y)
+    tab.finger_up()
+  } else {
+    tab.point_at(top, x, y)
+    click_in_place(tab)
+  }
 }
 
 test "a double click on \"Keep charting\" leaves the fox as it was" {
@@ -32,8 +42,7 @@ test "a double click on \"Cancel\" marks nothing, and a click a second later doe
   tab.double_click("Cancel")
   expect mark_at(tab, "F4") == "blank" and verdict(tab) == ["Only your chart fits."]
   wait(1s)
-  tab.pointer_down()
-  tab.pointer_up()
+  click_in_place(tab)
   expect mark_at(tab, "F4") == "gold cross"
 }
 
@@ -47,6 +56,57 @@ test "a double tap on the wall leaves the whale as it was" {
 
   point = middle(tab, "Sampler 6")
   tab.tap("Sampler 6")
-  tap_grid(tab, point)
+  press_at(tab, :finger, point)
   expect tallies(tab) == ["31/31", "8/8", "1/1"]
+}
+
+// Each control that puts the paper in its own place, with those that lead to it, and the size of a
+// window in which it does so.
+table Cover     | steps: Str                           | width: Int | height: Int {
+  question      | "Turn the frame,Keep charting"       | 1280       | 800
+  cancel        | "Start over,Cancel"                  | 1280       | 800
+  paper_over    | "Start over,Paper it over"           | 390        | 700
+  guide         | "How to play,Back to the frame"      | 1280       | 600
+  backdrop      | "How to play,A3"                     | 1280       | 800
+  other_sampler | "Go to the wall,Sampler 6"           | 390        | 800
+  same_sampler  | "Sampler 5,Go to the wall,Sampler 5" | 390        | 800
+}
+
+test "presses that go on from one that uncovered the paper change nothing, and a later one does" {
+  set_time_limit(120s)
+  (cover, hand) = (each(Cover.all), each(Hand.all))
+  var rng = random.new(2 * Int(cover) + Int(hand))
+  for has_tear in [false, true] {
+    tab = open_game(samplers[0], "B4", Map())
+    tab.resize(cover.width, cover.height)
+    steps = cover.steps.split(',').list()
+    if has_tear { tab.press_in("A1", "t") }
+    for step in steps[..steps.size - 1] { tab.press_in(step, "enter") }
+    wait(1s)
+    point = middle(tab, steps[steps.size - 1])
+    press_at(tab, hand, point)
+    saved = tab.stored(:local, "samplers")
+
+    // A finger lands less exactly than a mouse. There may be a third press, too.
+    slip = if hand == :finger { 15.0 } else { 3.0 }
+    for _ in 0..=rng.below(2) {
+      wait([0ms, 200ms, 450ms][rng.below(3)])
+      press_at(tab, hand, Point { ..point, x: point.x + slip * F64(rng.below(3) - 1) })
+      expect tab.stored(:local, "samplers") == saved
+    }
+
+    wait(1s)
+    press_at(tab, hand, point)
+    expect tab.stored(:local, "samplers") != saved
+    tab.close()
+  }
+}
+
+test "a quick press on the paper counts if it's somewhere else, or follows one on the paper" {
+  tab = open_game(samplers[0], "B4", Map())
+  hand = each(Hand.all)
+  tab.click("Start over")
+  press_at(tab, hand, middle(tab, "Cancel"))
+  for name in ["E4", "A1", "A1", "A1"] { press_at(tab, hand, middle(tab, name)) }
+  expect tallies(tab) == ["2/16", "0/3"]
 }

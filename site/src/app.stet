@@ -17,7 +17,7 @@ import ./toolbox { Toolbox }
 import ./wall { Wall }
 
 view Page() {
-  <div class="room" on.keydown={commands.hear(event)}>
+  <div class="room" on.keydown={commands.hear(event)} on.pointerup={board.release(event)}>
     <Weave/>
     <Masthead/>
     <main>

@@ -6,6 +6,7 @@ import ./cloth { Square, all_squares }
 import ./clues { Clue, stretch_around }
 import ./coaching
 import ./cursor
+import ./doubles
 import ./focus
 import ./markings { Doubts, Marks, Tags }
 import ./play
@@ -16,8 +17,8 @@ import ./wording
 const settling_time = 400.0
 var torn_at = -settling_time
 
-// The pointer that began the latest stroke.
-var pencil_holder = 0
+// The pointer whose press the paper has taken, until it's let go.
+var holder: Int? = none
 
 // The square that the latest press may tear.
 var aimed: Square? = none
@@ -77,8 +78,7 @@ view Squares(size: Int) {
     style.inset="{100.0 * F64(margin) / F64(full_width(size))}%"
     style.--size={size}
     on.pointermove={follow(event)}
-    on.pointerup={if not is_stray(event) { play.finish_stroke() }}
-    on.pointercancel={if not is_stray(event) { play.cancel_stroke() }}
+    on.pointercancel={if not is_stray(event) { drop_press() }}
     on.pointerleave={cursor.lose_pointer(event)}
     on.contextmenu.prevent={}
   >
@@ -93,7 +93,7 @@ view Squares(size: Int) {
         on.pointerdown={press(event)}
         // With this, the button goes on hearing a pointer that's dragged off the board.
         on.pointermove={}
-        on.mousedown={if cursor.square != square { focus_cursor_instead(event) }}
+        on.mousedown={check_press(event, square)}
         on.click={if focus.is_from_key(event) { press_by_key(event, square) } else { click(event) }}
         on.keydown={step(event, square, size)}
         on.focus={
@@ -106,14 +106,15 @@ view Squares(size: Int) {
 }
 
 // While one pointer draws, any other is ignored, such as a thumb that brushes the paper.
-fn is_stray(event: PointerEvent) -> Bool { play.is_drawing and event.id != @pencil_holder }
+fn is_stray(event: PointerEvent) -> Bool { play.is_drawing and @holder != event.id }
 
 // The second button makes dots, whichever pencil is in hand.
 fn press(event: PointerEvent) {
   if is_stray(event) { return }
-  @pencil_holder = event.id
   ringed = cursor.square
   cursor.follow_pointer(event)
+  if doubles.began_elsewhere(event) { return drop_press() }
+  @holder = event.id
 
   // A mouse tears only where the ring already was. Elsewhere its press just brings the ring.
   @aimed = if event.touch or event.pen or cursor.square == ringed { cursor.square } else { none }
@@ -130,9 +131,26 @@ fn follow(event: PointerEvent) {
   if cursor.square is some(square) { play.extend_stroke(square) }
 }
 
-fn focus_cursor_instead(event: PointerEvent) {
+// A mousedown follows the press, with the browser's count of clicks and its choice of a button.
+fn check_press(event: PointerEvent, picked: Square) {
+  if doubles.began_elsewhere(event) { drop_press() }
+  if cursor.square == picked { return }
   event.prevent_default()
   if cursor.square is some(square) { focus.go_to(square) }
+}
+
+fn drop_press() {
+  play.cancel_stroke()
+  @holder = none
+  @aimed = none
+}
+
+// This hears the end of every press on the page.
+pub fn release(event: PointerEvent) {
+  if is_stray(event) { return }
+  play.finish_stroke()
+  doubles.hear_release(event, @holder == event.id)
+  @holder = none
 }
 
 // A pencil has made its stroke by now. A click comes even if the pointer has slid away, and a tear

@@ -66,8 +66,7 @@ table Cover     | steps: Str                           | width: Int | height: In
   question      | "Turn the frame,Keep charting"       | 1280       | 800
   cancel        | "Start over,Cancel"                  | 1280       | 800
   paper_over    | "Start over,Paper it over"           | 390        | 700
-  guide         | "How to play,Back to the frame"      | 1280       | 600
-  backdrop      | "How to play,A3"                     | 1280       | 800
+  guide         | "How to play,Back to the frame"      | 390        | 450
   other_sampler | "Go to the wall,Sampler 6"           | 390        | 800
   same_sampler  | "Sampler 5,Go to the wall,Sampler 5" | 390        | 800
 }
@@ -82,8 +81,10 @@ test "presses that go on from one that uncovered the paper change nothing, and a
     steps = cover.steps.split(',').list()
     if has_tear { tab.press_in("A1", "t") }
     for step in steps[..steps.size - 1] { tab.press_in(step, "enter") }
+    control = steps[steps.size - 1]
+    tab.focus(control)
     wait(1s)
-    point = middle(tab, steps[steps.size - 1])
+    point = middle(tab, control)
     press_at(tab, hand, point)
     saved = tab.stored(:local, "samplers")
 
@@ -100,6 +101,18 @@ test "presses that go on from one that uncovered the paper change nothing, and a
     expect tab.stored(:local, "samplers") != saved
     tab.close()
   }
+}
+
+test "a double click beside the guide closes it, and marks nothing" {
+  tab = open_tab("/")
+  tab.hover("A3")
+  tab.press_in("How to play", "enter")
+  wait(1s)
+  for _ in 0..2 { click_in_place(tab) }
+  expect tab.count(css("dialog[open]")) == 0 and tallies(tab) == ["0/16", "0/3"]
+  wait(1s)
+  click_in_place(tab)
+  expect mark_at(tab, "A3") == "gold cross"
 }
 
 test "a quick press on the paper counts if it's somewhere else, or follows one on the paper" {

@@ -102,3 +102,17 @@ test "a pinch leaves no mark, and the next tap leaves one" {
   tab.tap("B2")
   expect tab.count(css(".chip")) == 1
 }
+
+test "a stroke that's let go over a dialog ends there, and the mouse draws no more" {
+  tab = open_tab("/")
+  tab.point_at("A4", 10, 10)
+  tab.pointer_down()
+  tab.point_at("B4", 10, 10)
+  tab.press_in("How to play", "enter")
+  tab.point_at(css(".guide h2"), 10, 10)
+  tab.pointer_up()
+  tab.press("escape")
+  before = tallies(tab)
+  for name in ["A6", "F6"] { tab.hover(name) }
+  expect tallies(tab) == before and not tab.is_disabled("Undo")
+}

@@ -1,7 +1,9 @@
 // A drag charts the squares that it went over, and no others.
+import random
 import test_tabs { BrowserTab, css, open_tab }
 import ./app
-import ./cloth { all_squares }
+import ./cloth { Square, all_squares }
+import ./helpers { squares_at }
 
 with test_tabs
 
@@ -43,4 +45,47 @@ test "a quick drag inside the grid leaves no gaps" {
   tab = open_tab("/")
   drag_through(tab, 6, [(0.5, 3.5), to])
   expect charted(tab, 6) == names
+}
+
+// The square that a point is in, as if the grid had no edge.
+fn square_under(x: F64, y: F64) -> Square {
+  Square { column: x.floor().to_int_clamped(-9, 9), row: y.floor().to_int_clamped(-9, 9) }
+}
+
+// The squares that a straight move goes over, found by walking along it.
+fn gone_over(from: (F64, F64), to: (F64, F64)) -> List<Square> {
+  List.filled_by(1001, i => {
+    part = F64(i) / 1000.0
+    square_under(from.0 + (to.0 - from.0) * part, from.1 + (to.1 - from.1) * part)
+  })
+}
+
+test "any drag charts only squares that it went over, with no gaps while it stays on the grid" {
+  set_time_limit(120s)
+  tab = open_tab("/")
+  var rng = random.new(5)
+  for _ in 0..30 {
+    // The first point is on the grid, and the others may be just off it.
+    points = List.filled_by(2 + rng.below(3), i => {
+      (low, span) = if i == 0 { (0.0, 6.0) } else { (-0.7, 7.4) }
+      (low + span * rng.float(), low + span * rng.float())
+    })
+
+    drag_through(tab, 6, points)
+    marked = squares_at(charted(tab, 6))
+    var touched = points.map(((x, y)) => square_under(x, y)).filter(square => square.is_within(6))
+    expect touched.all(square => marked.has(square))
+    for i in 1..points.size {
+      way = gone_over(points[i - 1], points[i])
+      if not way.all(square => square.is_within(6)) { continue }
+      touched.extend(way)
+      expect way.all(
+        square => marked.any(other => other.row == square.row)
+          and marked.any(other => other.column == square.column)
+      )
+    }
+
+    expect marked.filter(square => not touched.has(square)) == []
+    tab.press("ctrl+z")
+  }
 }

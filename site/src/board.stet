@@ -112,7 +112,7 @@ fn is_stray(event: PointerEvent) -> Bool { play.is_drawing and @holder != event.
 fn press(event: PointerEvent) {
   if is_stray(event) { return }
   ringed = cursor.square
-  cursor.follow_pointer(event)
+  position = cursor.follow_pointer(event)
   if doubles.began_elsewhere(event) { return drop_press() }
   @holder = event.id
 
@@ -123,12 +123,12 @@ fn press(event: PointerEvent) {
   if event.time_stamp - @torn_at < settling_time { return }
   if event.button == 0 { play.begin_stroke(square, mark) }
   if event.button == 2 { play.begin_stroke(square, :dot) }
+  play.move_stroke(position)
 }
 
 fn follow(event: PointerEvent) {
   if is_stray(event) { return }
-  cursor.follow_pointer(event)
-  if cursor.square is some(square) { play.extend_stroke(square) }
+  play.move_stroke(cursor.follow_pointer(event))
 }
 
 // A mousedown follows the press, with the browser's count of clicks and its choice of a button.

@@ -4,6 +4,7 @@ import ./cloth { Square }
 import ./focus
 import ./play
 import ./shapes { Point }
+import ./stroke { Position, fineness }
 
 pub const grid_id: HtmlName = "squares"
 
@@ -14,10 +15,13 @@ var hover: Point? = none
 
 pub live hovered: Square? = if @hover is none { none } else { @square }
 
-pub fn follow_pointer(event: PointerEvent) {
+// Returns where the pointer is, unless it's off the grid.
+pub fn follow_pointer(event: PointerEvent) -> Position? {
   point = Point { x: event.client_x, y: event.client_y }
-  @square = square_at(point, page.rect(page.id_selector(grid_id)))
+  position = position_of(point, page.rect(page.id_selector(grid_id)))
+  @square = position?.square()
   @hover = if event.touch { none } else { point }
+  position
 }
 
 // A finger or a pen leaves as it's lifted, before its click comes, so the cursor stays for that.
@@ -54,18 +58,18 @@ task follow_paper {
   run while @hover is not none
 
   await page.watch_rect(page.id_selector(grid_id), grid => {
-    if @hover is some(point) { @square = square_at(point, grid) }
+    if @hover is some(point) { @square = position_of(point, grid)?.square() }
   })
 }
 
 // Nothing else says which square a point of the window belongs to.
-fn square_at(point: Point, drawn: Rect?) -> Square? {
+fn position_of(point: Point, drawn: Rect?) -> Position? {
   grid = try drawn
   (across, down) = ((point.x - grid.x) / grid.width, (point.y - grid.y) / grid.height)
   if not (0.0 <= across < 1.0 and 0.0 <= down < 1.0) { return none }
-  size = play.evidence.size
-  Square {
-    column: (across * F64(size)).floor().to_int_clamped(0, size - 1),
-    row: (down * F64(size)).floor().to_int_clamped(0, size - 1),
+  side = play.evidence.size * fineness
+  Position {
+    x: (across * F64(side)).floor().to_int_clamped(0, side - 1),
+    y: (down * F64(side)).floor().to_int_clamped(0, side - 1),
   }
 }

@@ -9,7 +9,7 @@ import ./evidence { Evidence }
 import ./game { Chart, Game, Mark, crosses_in, wrong_squares }
 import ./samplers { Sampler }
 import ./signs { Placings, place_colors }
-import ./stroke { Stroke }
+import ./stroke { Position, Stroke }
 
 pub type Tool = tear | pencil(Mark)
 
@@ -143,8 +143,8 @@ pub fn begin_stroke(square: Square, drawn: Mark) {
   @stroke = Stroke(@game.chart, square, drawn)
 }
 
-pub fn extend_stroke(square: Square) {
-  if edit @stroke is some(stroke) { stroke.extend_to(square) }
+pub fn move_stroke(to: Position?) {
+  if edit @stroke is some(stroke) { stroke.move(to) }
 }
 
 // This is for a touch that turns out to be a pinch. Any other interruption finishes the stroke.

@@ -1,0 +1,55 @@
+import random
+import ./cloth { Floss, all_squares }
+import ./evidence { observe }
+import ./helpers { scattered }
+import ./samplers { samplers }
+
+// All that can be seen of one color of a picture, if it were sewn by itself.
+fn seen_alone(picture: Picture, floss: Floss, evidence: Evidence) -> Evidence {
+  var alone = copy picture
+  alone.retain((_, color) => color == floss)
+  observe(alone, evidence.size, evidence.stitcher, evidence.windows)
+}
+
+// A picture with a few pairs of squares swapped, and perhaps a cross added, so no color is short.
+fn jumbled(take picture: Picture, size: Int, edit rng: random.Rng) -> Picture {
+  squares = all_squares(size)
+  for _ in 0..=rng.below(2) {
+    (one, other) = (picture.keys()[rng.below(picture.size)], squares[rng.below(squares.size)])
+    floss = picture.swap_remove(one) else panic("that square has a cross")
+    if picture.get(other) is some(displaced) { picture[one] = displaced }
+    picture[other] = floss
+  }
+
+  spare = squares[rng.below(squares.size)]
+  if rng.below(3) == 0 and not picture.has(spare) {
+    picture[spare] = picture.values()[rng.below(picture.size)]
+  }
+
+  picture
+}
+
+test "with crosses enough, the advice names just the colors that don't fit, and counts the tags" {
+  set_time_limit(120s)
+  sampler = samplers[each(0..12)]
+  (truth, size) = (sampler.picture(), sampler.size())
+  var rng = random.new(sampler.year)
+  for seed in 0..25 {
+    evidence = sampler.evidence(scattered(size, seed % 5, seed))
+    charted = jumbled(truth, size, edit rng)
+    if evidence.fits(charted) { continue }
+    words = next_step(evidence, charted, seed % 2)
+    expect words.contains("doesn't fit")
+    named = words.replace(",", " ").replace(".", " ")
+    misfits = Floss.all.filter(
+      floss => seen_alone(charted, floss, evidence) != seen_alone(truth, floss, evidence)
+    )
+    expect Floss.all.filter(floss => named.contains(" {floss.label} ")) == misfits
+    expect not misfits.is_empty()
+
+    tagged = Set.of(evidence.pins().map(pin => pin.square))
+    waiting = truth.count((square, floss) => tagged.has(square) and charted.get(square) != floss)
+    expect words.contains("left to chart") == (waiting > 0)
+    if waiting > 0 { expect words.contains(" {waiting} tagged cross") }
+  }
+}

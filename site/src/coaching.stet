@@ -38,21 +38,27 @@ pub fn next_step(evidence: Evidence, charted: Picture, tears_left: Int) -> Text 
     return "{wording.reading(tag, evidence.stitcher)} So chart {tag.square.name()} in {tag.floss.label} to begin."
   }
 
-  waiting = evidence.tags().filter(tag => charted.get(tag.square) != tag.floss)
-  if not waiting.is_empty() {
-    return "Every tag is on a corner of a cross, and the stitcher's card says which. {waiting.size} left to chart."
-  }
-
+  waiting = evidence.tags().count(tag => charted.get(tag.square) != tag.floss)
   if evidence.skeins.all(
     skein => charted.count((_, floss) => floss == skein.floss) >= skein.crosses
   ) {
     misfits = evidence.skeins.filter(skein => not evidence.fits_color(charted, skein))
     colors = wording.colors(misfits.map(skein => skein.floss))
-    return "Your chart has crosses enough, but it doesn't fit the thread in {colors}. Check the counts between the numbers."
+    return "Your chart has crosses enough, but it doesn't fit the thread in {colors}. {what_to_check(waiting)}"
+  }
+
+  if waiting > 0 {
+    return "Every tag is on a corner of a cross, and the stitcher's card says which. {waiting} left to chart."
   }
 
   counting =
     "Crosses are numbered along the route. Point between two numbers to count what's missing"
   if tears_left > 0 { return "{counting}, or tear another window." }
   "{counting}. {wording.how_to_earn}"
+}
+
+// `waiting` is how many tagged crosses aren't charted in their color.
+fn what_to_check(waiting: Int) -> Text {
+  if waiting == 0 { return "Check the counts between the numbers." }
+  "{waiting.with_noun("tagged cross is", "tagged crosses are")} left to chart in the right color."
 }

@@ -4,7 +4,7 @@ import ./app
 import ./cloth { Picture }
 import ./helpers { at }
 import ./samplers { samplers }
-import ./steps { open_game }
+import ./steps { open_game, verdict }
 
 with test_tabs
 
@@ -35,5 +35,14 @@ test "both of the fox's swapped colors are named" {
   tab = open_game(samplers[11], "I6 G9 B2 D7 B5", charted)
   expect note(tab) == [
     "Your chart has crosses enough, but it doesn't fit the thread in gray and black. 2 tagged crosses are left to chart in the right color.",
+  ]
+}
+
+// The counts are all right here. Gold 12d to 13a would just touch the window's rim.
+test "with every tagged cross charted, the advice gives both reasons" {
+  tab = open_game(samplers[0], "C3", moved("E5", "A5"))
+  expect verdict(tab).is_empty()
+  expect note(tab) == [
+    "Your chart has crosses enough, but it doesn't fit the thread in gold. Check the counts between the numbers. If they're right, your chart may send a strand by a window where none shows.",
   ]
 }

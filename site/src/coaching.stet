@@ -59,6 +59,9 @@ pub fn next_step(evidence: Evidence, charted: Picture, tears_left: Int) -> Text 
 
 // `waiting` is how many tagged crosses aren't charted in their color.
 fn what_to_check(waiting: Int) -> Text {
-  if waiting == 0 { return "Check the counts between the numbers." }
+  if waiting == 0 {
+    return "Check the counts between the numbers. If they're right, your chart may send a strand by a window where none shows."
+  }
+
   "{waiting.with_noun("tagged cross is", "tagged crosses are")} left to chart in the right color."
 }

@@ -40,7 +40,7 @@ fn pencils(tab: BrowserTab, colors: Str = "gold orange") -> Text {
 
 fn blames(tab: BrowserTab, colors: Str) -> Bool {
   tab.texts(css(".note p")) == [
-    "Your chart has crosses enough, but it doesn't fit the thread in {colors}. Check the counts between the numbers.",
+    "Your chart has crosses enough, but it doesn't fit the thread in {colors}. Check the counts between the numbers. If they're right, your chart may send a strand by a window where none shows.",
   ]
 }
 

@@ -79,6 +79,23 @@ test "when nothing more is forced, a likely cross is shown as a guess, with its 
   expect headline(tab).is_empty() and tab.count(css(".likely")) == 0
 }
 
+// C5 is gold in two of the three charts that fit, so the hint mustn't state its odds as a fact.
+test "when no guess stands out, that's said of the trial charts" {
+  tab = open_tab("/")
+  tear_at(tab, "E5")
+  tab.press("f")
+  while tab.is_visible("Chart it") {
+    tab.click("Chart it")
+    tab.press("f")
+  }
+
+  click_all(tab, "B5 A5")
+  tab.click("What's likely?")
+  expect headline(tab) == ["No guess stands out."]
+  expect reason(tab)
+    == ["Apart from what's forced, no uncharted cross is in more than half of the trial charts."]
+}
+
 test "a player whose chart fits is told so, and isn't told to tear or guess" {
   tab = open_tab("/")
   for name in ["B4", "D6"] { tear_at(tab, name) }

@@ -88,7 +88,8 @@ pub fn reason(hint: Hint, stitcher: Stitcher, tears_left: Int) -> Text {
     :chart_fits => "Your chart fits all the thread that you can see."
     :none_forced if tears_left == 0 => how_to_earn
     :none_forced => "To go further, tear a window or finish any chart that fits."
-    :none_likely => "Apart from what's forced, no uncharted cross is in more than half of the trial charts."
+    :none_likely =>
+      "Apart from what's forced, no uncharted cross is in more than half of the trial charts."
     :undecided => "Some cross may still be forced. Another window may make it plain."
   }
 }

@@ -4,7 +4,7 @@ import test_tabs { BrowserTab, css, open_tab, wait }
 import ./app
 import ./samplers { samplers }
 import ./shapes { Point }
-import ./steps { click_in_place, mark_at, open_game, tallies, verdict }
+import ./steps { click_in_place, mark_at, open_game, tallies, verdict, windows }
 
 with test_tabs
 
@@ -122,4 +122,18 @@ test "a quick press on the paper counts if it's somewhere else, or follows one o
   press_at(tab, hand, middle(tab, "Cancel"))
   for name in ["E4", "A1", "A1", "A1"] { press_at(tab, hand, middle(tab, name)) }
   expect tallies(tab) == ["2/16", "0/3"]
+}
+
+test "just after a tear, a click on any square marks nothing, but a key does" {
+  tab = open_tab("/")
+  for target in ["Tear a window", "B4"] { tab.click(target) }
+  wait(200ms)
+  tab.click("E5")
+  expect mark_at(tab, "E5") == "blank"
+  wait(1s)
+  tab.click("E5")
+  expect mark_at(tab, "E5") == "gold cross"
+  for target in ["Tear a window", "A1"] { tab.click(target) }
+  tab.press("enter")
+  expect mark_at(tab, "A1") == "gold cross" and windows(tab) == 3
 }

@@ -86,3 +86,15 @@ test "the front and its preview are both the mirror of the back" {
   )
   expect beak.x < tail.x
 }
+
+test "a chart that's one cross short gets a warning, one red ring and no star" {
+  tab = open_tab("/")
+  chart_the_duckling(tab)
+  for target in ["D6", "Turn the frame"] { tab.click(target) }
+  expect tab.is_visible(
+    "Your chart isn't finished, or doesn't fit the thread. You can't change it once you've seen the front."
+  )
+  for target in ["Turn it anyway", "Skip to the end"] { tab.click(target) }
+  expect tab.is_visible("Your chart differs in 1 square, ringed in red.")
+  expect tab.attribute(css(".wrong"), "data-square") == "D6" and earned(tab).is_empty()
+}

@@ -206,3 +206,52 @@ test "a hint keeps the page from counting only if it has lit squares of its own"
   expect tab.count(css(".count")) == counts
   expect (tab.attribute(css(".stretch"), "d") == lit) == (counts == 0)
 }
+
+// A hint's headline and its reason.
+fn hint(tab: BrowserTab) -> Text { (headline(tab) + reason(tab)).join(" ") }
+
+test "a cross that's ruled out is given its reason, for as long as the crosses stay the same" {
+  tab = open_tab("/")
+  click_all(tab, "C2")
+  tab.click("What's forced?")
+  words = "Ruled out: C2 isn't gold. Such a cross would have left a strand of its own at the ringed hole, and it hasn't."
+  expect hint(tab) == words
+  expect (tab.attribute(css(".ring"), "cx"), tab.attribute(css(".ring"), "cy")) == ("300", "100")
+  tab.right_click("F6")
+  expect mark_at(tab, "F6") == "dot" and hint(tab) == words
+  tab.click("A1")
+  expect hint(tab) == ""
+  tab.click("Undo")
+  expect hint(tab) == words
+  for target in ["Rub it out", "A1", "What's forced?"] { tab.click(target) }
+  expect hint(tab) == "Ruled out: A1 isn't gold. Before cross 1 there are no gold crosses."
+}
+
+test "a likely hint gives its odds in the trial charts that were found" {
+  (number, guess, odds) =
+    each((1, "E4 may be gold", "37 of 40"), (12, "B8 may be orange", "37 of 38"))
+  tab = open_tab("/")
+  for target in ["Sampler {number}", "What's likely?"] { tab.click(target) }
+  expect hint(tab)
+    == "Only likely: {guess}. It's in {odds} trial charts that fit the thread. But this one fits too, without it."
+}
+
+test "where the owl is too tangled, both hints say so" {
+  set_time_limit(120s)
+  tab = open_tab("/")
+  tab.click("Sampler 9")
+  for name in ["B7", "H7"] { tear_at(tab, name) }
+  tab.click("What's forced?")
+  var followed = 0
+  while tab.is_visible("Chart it") {
+    for target in ["Chart it", "What's forced?"] { tab.click(target) }
+    followed += 1
+  }
+
+  expect followed == 32 and tallies(tab) == ["20/28", "8/20", "4/10"]
+  words =
+    "This is too tangled to tell. Some cross may still be forced. Another window may make it plain."
+  expect hint(tab) == words
+  tab.click("What's likely?")
+  expect hint(tab) == words
+}

@@ -76,3 +76,23 @@ test "the guide explains the verdict and earned tears" {
     expect tab.has_text(css(".guide"), words)
   }
 }
+
+test "the arrows stop at the grid's edge, and Tab leaves it and comes back to the same square" {
+  tab = open_tab("/")
+  tab.focus("A1")
+  for key in ["up", "left", "right", "right", "down", "down"] { tab.press(key) }
+  expect tab.is_focused("C3")
+  tab.press("tab")
+  expect tab.is_focused("Pencil for gold")
+  tab.press("shift+tab")
+  expect tab.is_focused("C3")
+}
+
+test "a number takes up that color's pencil, if the sampler has so many" {
+  tab = open_tab("/")
+  for key in ["2", "3", "4", "enter"] { tab.press_in("C3", key) }
+  expect mark_at(tab, "C3") == "orange cross"
+  tab.click("Sampler 4")
+  for key in ["4", "enter"] { tab.press_in("A1", key) }
+  expect mark_at(tab, "A1") == "black cross"
+}

@@ -116,3 +116,19 @@ test "a stroke that's let go over a dialog ends there, and the mouse draws no mo
   for name in ["A6", "F6"] { tab.hover(name) }
   expect tallies(tab) == before and not tab.is_disabled("Undo")
 }
+
+test "the second button turns a cross into a dot and rubs that out, and never tears" {
+  tab = open_tab("/")
+  tab.click("A4")
+  expect mark_at(tab, "A4") == "gold cross"
+  for mark in ["dot", "blank"] {
+    tab.right_click("A4")
+    expect mark_at(tab, "A4") == mark
+  }
+
+  tab.click("Tear a window")
+  tab.hover("E5")
+  tab.right_click("E5")
+  expect mark_at(tab, "E5") == "blank" and windows(tab) == 1
+  expect tab.attribute("Tear a window", "aria-pressed") == "true"
+}

@@ -143,3 +143,19 @@ test "the masthead's button brings the wall into view" {
   wait(1s)
   expect 0.0 <= tab.bounding_box("Sampler 1").y < 600.0
 }
+
+test "the next sampler goes round from the last to the first, until all twelve are turned" {
+  set_time_limit(120s)
+  next = "Take down the next sampler"
+  tab = open_tab("/")
+  tab.click("Sampler 12")
+  turn_anyway_and_skip(tab)
+  for number in 1..=11 {
+    tab.click(next)
+    expect tab.attribute("Sampler {number}", "aria-current") == "true"
+    turn_anyway_and_skip(tab)
+  }
+
+  expect not tab.is_visible(next) and tab.is_visible("The wall, 12 of 12 turned")
+  expect tab.is_visible("That's the last. Every sampler on the wall now faces the room.")
+}

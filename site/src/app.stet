@@ -10,6 +10,7 @@ import ./front { Front }
 import ./game { Game }
 import ./guide { Guide }
 import ./play
+import ./presses
 import ./samplers { Sampler, samplers }
 import ./sewing
 import ./stitcher_card { StitcherCard }
@@ -17,7 +18,7 @@ import ./toolbox { Toolbox }
 import ./wall { Wall }
 
 view Page() {
-  <div class="room" on.keydown={commands.hear(event)} on.pointerup={board.release(event)}>
+  <div class="room" on.keydown={commands.hear(event)} on.pointerup={presses.release(event)}>
     <Weave/>
     <Masthead/>
     <main>

@@ -1,4 +1,5 @@
-// The back of the frame as something to work on, with a button over each square.
+// The back of the frame as something to work on, with a button over each square. What a press there
+// means is decided in presses.stet.
 import ./advice
 import ./advice_note { Example, Pointer }
 import ./backing { Backing }
@@ -6,22 +7,12 @@ import ./cloth { Square, all_squares }
 import ./clues { Clue, stretch_around }
 import ./coaching
 import ./cursor
-import ./doubles
 import ./focus
 import ./markings { Doubts, Marks, Tags }
 import ./play
+import ./presses
 import ./shapes { full_width, margin, middle_of, ragged_path, squares_path, view_box }
 import ./wording
-
-// For this many milliseconds after a tear, a press is taken as the rest of a double click.
-const settling_time = 400.0
-var torn_at = -settling_time
-
-// The pointer whose press the paper has taken, until it's let go.
-var holder: Int? = none
-
-// The square that the latest press may tear.
-var aimed: Square? = none
 
 // A hint that speaks of lit squares keeps them lit, wherever the cursor is.
 live stretch: Clue? = if advice.stretch.is_empty()
@@ -77,8 +68,8 @@ view Squares(size: Int) {
     aria-label="The back of the sampler"
     style.inset="{100.0 * F64(margin) / F64(full_width(size))}%"
     style.--size={size}
-    on.pointermove={follow(event)}
-    on.pointercancel={if not is_stray(event) { drop_press() }}
+    on.pointermove={presses.follow(event)}
+    on.pointercancel={presses.cancel(event)}
     on.pointerleave={cursor.lose_pointer(event)}
     on.contextmenu.prevent={}
   >
@@ -90,12 +81,15 @@ view Squares(size: Int) {
         tabindex={if square == @tab_stop { 0 } else { -1 }}
         aria-label={square.name()}
         aria-description={wording.square(square, play.chart, play.tags, play.doubtful)}
-        on.pointerdown={press(event)}
+        on.pointerdown={presses.begin(event)}
         // With this, the button goes on hearing a pointer that's dragged off the board.
         on.pointermove={}
-        on.mousedown={check_press(event, square)}
-        on.click={if focus.is_from_key(event) { press_by_key(event, square) } else { click(event) }}
-        on.keydown={step(event, square, size)}
+        on.mousedown={
+          presses.count_clicks(event)
+          cursor.correct_focus(event, square)
+        }
+        on.click={presses.click(event, square)}
+        on.keydown={focus.follow_arrow(event, square, size)}
         on.focus={
           @tab_stop = square
           cursor.follow_focus(square)
@@ -103,86 +97,4 @@ view Squares(size: Int) {
       ></button>
     }
   </div>
-}
-
-// While one pointer draws, any other is ignored, such as a thumb that brushes the paper.
-fn is_stray(event: PointerEvent) -> Bool { play.is_drawing and @holder != event.id }
-
-// The second button makes dots, whichever pencil is in hand.
-fn press(event: PointerEvent) {
-  if is_stray(event) { return }
-  ringed = cursor.square
-  position = cursor.follow_pointer(event)
-  if doubles.began_elsewhere(event) { return drop_press() }
-  @holder = event.id
-
-  // A mouse tears only where the ring already was. Elsewhere its press just brings the ring.
-  @aimed = if event.touch or event.pen or cursor.square == ringed { cursor.square } else { none }
-  square = cursor.square else return
-  :pencil(mark) = play.tool else return
-  if event.time_stamp - @torn_at < settling_time { return }
-  if event.button == 0 { play.begin_stroke(square, mark) }
-  if event.button == 2 { play.begin_stroke(square, :dot) }
-  play.move_stroke(position)
-}
-
-fn follow(event: PointerEvent) {
-  if is_stray(event) { return }
-  play.move_stroke(cursor.follow_pointer(event))
-}
-
-// A mousedown follows the press, with the browser's count of clicks and its choice of a button.
-fn check_press(event: PointerEvent, picked: Square) {
-  if doubles.began_elsewhere(event) { drop_press() }
-  if cursor.square == picked { return }
-  event.prevent_default()
-  if cursor.square is some(square) { focus.go_to(square) }
-}
-
-fn drop_press() {
-  play.cancel_stroke()
-  @holder = none
-  @aimed = none
-}
-
-// This hears the end of every press on the page.
-pub fn release(event: PointerEvent) {
-  if is_stray(event) { return }
-  play.finish_stroke()
-  doubles.hear_release(event, @holder == event.id)
-  @holder = none
-}
-
-// A pencil has made its stroke by now. A click comes even if the pointer has slid away, and a tear
-// can't be taken back, so the ring has to be where the press began.
-fn click(event: PointerEvent) {
-  square = @aimed.take() else return
-  if play.tool == :tear and cursor.square == square { tear(event, square) }
-}
-
-// A key that finds the ring elsewhere, or out of sight, just brings it to the focus.
-fn press_by_key(event: PointerEvent, square: Square) {
-  match play.tool {
-    :pencil(mark) => play.toggle(square, mark)
-    :tear if cursor.is_shown_on(square) => tear(event, square)
-    :tear => cursor.show_on(square)
-  }
-}
-
-fn tear(event: PointerEvent, square: Square) {
-  play.tear(square)
-  @torn_at = event.time_stamp
-}
-
-fn step(event: KeyEvent, from: Square, size: Int) {
-  to = match event.key {
-    "ArrowLeft" => Square { ..from, column: from.column - 1 }
-    "ArrowRight" => Square { ..from, column: from.column + 1 }
-    "ArrowUp" => Square { ..from, row: from.row - 1 }
-    "ArrowDown" => Square { ..from, row: from.row + 1 }
-    else => return
-  }
-
-  event.prevent_default()
-  if to.is_within(size) { focus.go_to(to) }
 }

@@ -30,6 +30,14 @@ pub fn lose_pointer(event: PointerEvent) {
   @hover = none
 }
 
+// A mousedown would focus the button that the browser `picked`, which may be across a line from the
+// cursor.
+pub fn correct_focus(mousedown: PointerEvent, picked: Square) {
+  if @square == picked { return }
+  mousedown.prevent_default()
+  if @square is some(square) { focus.go_to(square) }
+}
+
 // A press gives the focus to the cursor's own square, and the cursor still goes by that pointer.
 pub fn follow_focus(focused: Square) {
   if @square != focused { move_to(focused) }

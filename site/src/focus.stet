@@ -12,6 +12,20 @@ pub fn is_from_key(click: PointerEvent) -> Bool { click.click_count == 0 }
 
 pub fn go_to(square: Square) { Window.focus(square_id(square)) }
 
+// An arrow key goes to the next square, and stops at the edge of the grid.
+pub fn follow_arrow(event: KeyEvent, from: Square, size: Int) {
+  to = match event.key {
+    "ArrowLeft" => Square { ..from, column: from.column - 1 }
+    "ArrowRight" => Square { ..from, column: from.column + 1 }
+    "ArrowUp" => Square { ..from, row: from.row - 1 }
+    "ArrowDown" => Square { ..from, row: from.row + 1 }
+    else => return
+  }
+
+  event.prevent_default()
+  if to.is_within(size) { go_to(to) }
+}
+
 // Goes to where work begins on the sampler that's out.
 pub fn go_to_sampler() {
   if play.game.is_turned {

@@ -104,7 +104,7 @@ It's all in site/src.
 |-|-|
 | cloth, habits, thread | Squares and holes, the stitchers, and sewing |
 | windows, evidence | What shows from behind. Hints are given this, and never the picture |
-| clues, deduction, ways, search, hints, doubt, signs | From the thread to what's forced, likely, in doubt or done |
+| clues, deduction, ways, search, solver, hints, doubt, signs | From the thread to what's forced, likely, in doubt or done |
 | numbering, backs, proofs/ | What the claims mean by a cross's number and by a picture's back, and the lemmas |
 | patterns, samplers, game, stroke, album | The puzzles, and a player's work on them |
 | wording, coaching, shapes | Sentences and geometry |

@@ -1,12 +1,9 @@
 // Whether the visible thread leaves room for more than one picture. A verdict is worked out from
 // the evidence alone, so it's the same for every chart that fits, right or wrong.
-import random
 import ./backs { has_bared_hole, is_pinned }
 import ./cloth { Floss, Hole, Picture, Square, all_squares }
-import ./clues { clues_of }
-import ./deduction { Deduction, deduce, is_true_of }
-import ./evidence { Evidence }
-import ./search { Outcome, Search, Supposition }
+import ./evidence { Evidence, could_be }
+import ./solver { Solver }
 import ./windows { is_within_rim }
 
 // The squares in doubt are in reading order. It's too tangled if the search gave up.
@@ -32,14 +29,8 @@ pub fn judge(evidence: Evidence) -> Verdict {
   prove every square: Square { papered.has(square) or not is_in_doubt(square, evidence) }
   if papered.is_empty() { return :only_chart }
 
-  deduction = deduce(clues_of(evidence))
-  search = Search(evidence, deduction)
-  var rng = random.new(1)
-  first = match search.find(edit rng) {
-    :found(picture) => picture
-    :impossible => panic("the sampler's own picture fits")
-    :gave_up => return :too_tangled
-  }
+  var solver = Solver(evidence)
+  first = solver.find() else return :too_tangled
 
   // One rival usually differs in many squares, which then need no search of their own.
   var rivals = List<Picture>(), doubtful = List<Square>()
@@ -50,7 +41,7 @@ pub fn judge(evidence: Evidence) -> Verdict {
     }
 
     if rivals.all(rival => rival.get(square) == first.get(square)) {
-      match find_rival(first, square, search, deduction, edit rng) {
+      match solver.find_rival(first, square) {
         :found(rival) => rivals.push(rival)
         :impossible => continue
         :gave_up => return :too_tangled
@@ -63,56 +54,7 @@ pub fn judge(evidence: Evidence) -> Verdict {
   if doubtful.is_empty() { :only_chart } else { :in_doubt(doubtful) }
 }
 
-// Looks for a picture that fits, and differs from this one in that square.
-pub fn find_rival(
-  picture: Picture,
-  square: Square,
-  search: Search,
-  deduction: Deduction,
-  edit rng: random.Rng,
-) -> Outcome {
-  proved require search.evidence.agrees_with(picture)
-  proved require every other: Picture {
-    if search.evidence.agrees_with(other) { is_true_of(deduction, other) and search.admits(other) }
-  }
-
-  claim if result is :found(rival) {
-    could_be(rival, search.evidence) and rival.get(square) != picture.get(square)
-  }
-
-  claim if result == :impossible {
-    every other: Picture {
-      if search.evidence.agrees_with(other) { other.get(square) == picture.get(square) }
-    }
-  }
-
-  if deduction.crosses.has(square) { return :impossible }
-  if picture.get(square) is some(floss) {
-    return search.find_supposing(Supposition { square, floss, is_cross: false }, edit rng)
-  }
-
-  for done, skein in search.evidence.skeins {
-    invariant every other: Picture {
-      every tried in search.evidence.skeins[..done] {
-        if search.evidence.agrees_with(other) { other.get(square) != tried.floss }
-      }
-    }
-
-    if not deduction.allows(square, skein.floss) { continue }
-    outcome =
-      search.find_supposing(Supposition { square, floss: skein.floss, is_cross: true }, edit rng)
-    if outcome != :impossible { return outcome }
-  }
-
-  :impossible
-}
-
 // The rest of this file is only for claims.
-
-// What Evidence.fits finds: the picture has the right crosses, and would show the same strands.
-pub spec fn could_be(picture: Picture, evidence: Evidence) -> Bool {
-  evidence.agrees_with(picture) and evidence.is_back_of(picture)
-}
 
 pub spec fn is_in_doubt(square: Square, evidence: Evidence) -> Bool {
   any one: Picture {

@@ -1,3 +1,4 @@
+import random
 import ./evidence { observe }
 import ./game { Game, Mark, wrong_squares }
 import ./helpers {
@@ -78,8 +79,7 @@ test "however the tears are scattered, earned ones lead to the true chart" {
   loop {
     evidence = sampler.evidence(game.torn)
     verdict = judge(evidence)
-    :found(charted) =
-      Search(evidence, deduce(clues_of(evidence))).find(edit rng) else panic("no chart was found")
+    :found(charted) = Solver(evidence).search.find(edit rng) else panic("no chart was found")
     game.set_chart(Map.of(charted.map((square, floss) => (square, Mark.cross(floss))), it => it))
     if verdict == :only_chart { break }
 

@@ -227,6 +227,11 @@ pub fn Evidence.numbers(self, floss: Floss) -> Map<Square, Int> {
 
 // The rest of this file is only for claims.
 
+// What Evidence.fits finds: the picture has the right crosses, and would show the same strands.
+pub spec fn could_be(picture: Picture, evidence: Evidence) -> Bool {
+  evidence.agrees_with(picture) and evidence.is_back_of(picture)
+}
+
 // The strands are just those that would show if this picture were sewn.
 pub spec fn Evidence.is_back_of(self, picture: Picture) -> Bool {
   every strand: Stitch {

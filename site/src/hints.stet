@@ -1,11 +1,11 @@
 // The two kinds of hint. A cross is forced if every picture that fits the visible thread has it.
 // It's only likely if most of some sampled pictures have it, and at least one that fits doesn't.
-import random
 import ./cloth { Floss, Picture, Square }
 import ./clues { Clue, clues_of }
 import ./deduction { Deduction, deduce }
-import ./evidence { Evidence }
-import ./search { Search, Supposition }
+import ./evidence { Evidence, could_be }
+import ./search { Supposition }
+import ./solver { Solver }
 
 const sample_size = 40
 
@@ -62,7 +62,9 @@ pub fn forced_hint(evidence: Evidence, charted: Picture) -> Hint {
   // A chart that fits has every forced cross and none that's ruled out, so it needs no search.
   if evidence.fits(charted) { return :chart_fits }
   deduction = deduce(clues_of(evidence))
-  plain_hint(deduction, charted) else searched_hint(Search(evidence, deduction), charted)
+  if plain_hint(deduction, charted) is some(hint) { return hint }
+  var solver = Solver.from_deduction(evidence, deduction)
+  searched_hint(edit solver, charted)
 }
 
 spec fn is_right_about(hint: Hint, picture: Picture) -> Bool {
@@ -79,8 +81,7 @@ spec fn could_be_right(charted: Picture, evidence: Evidence) -> Bool {
   every square: Square {
     every floss: Floss {
       any picture: Picture {
-        evidence.agrees_with(picture)
-          and evidence.is_back_of(picture)
+        could_be(picture, evidence)
           and (picture.get(square) == floss) == (charted.get(square) == floss)
       }
     }
@@ -116,34 +117,28 @@ fn plain_hint(deduction: Deduction, charted: Picture) -> Hint? {
   none
 }
 
-fn searched_hint(search: Search, charted: Picture) -> Hint {
+fn searched_hint(edit solver: Solver, charted: Picture) -> Hint {
   claim every picture: Picture {
-    if search.admits(picture) { is_right_about(result, picture) }
+    if solver.search.admits(picture) { is_right_about(result, picture) }
   }
 
-  claim if result == :none_forced { could_be_right(charted, search.evidence) }
+  claim if result == :none_forced { could_be_right(charted, solver.search.evidence) }
   claim is_news(result, charted)
   claim match result {
     :forced(cross) | :mistaken(cross) => cross.clue is none
     else => result is :none_forced | :undecided
   }
 
-  var rng = random.new(1)
-  first = match search.find(edit rng) {
-    :found(picture) => picture
-    :impossible => panic("the sampler's own picture fits")
-    :gave_up => return :undecided
-  }
-
+  first = solver.find() else return :undecided
   var pictures: List<Picture> = [first]
   for square, floss in charted {
-    invariant pictures.has(first) and all_fit(pictures, search.evidence)
+    invariant pictures.has(first) and all_fit(pictures, solver.search.evidence)
     invariant every done, color in charted {
       _rest.has(done) or any picture in pictures { picture.get(done) == color }
     }
 
     if pictures.any(picture => picture.get(square) == floss) { continue }
-    match search.find_supposing(Supposition { square, floss, is_cross: true }, edit rng) {
+    match solver.find_supposing(Supposition { square, floss, is_cross: true }) {
       :found(picture) => pictures.push(picture)
       :impossible => return :mistaken(Certainty { square, floss })
       :gave_up => return :undecided
@@ -152,7 +147,7 @@ fn searched_hint(search: Search, charted: Picture) -> Hint {
 
   // A forced cross is in every picture that fits, so it's in the first.
   for square, floss in first {
-    invariant pictures.has(first) and all_fit(pictures, search.evidence)
+    invariant pictures.has(first) and all_fit(pictures, solver.search.evidence)
     invariant every done, color in charted {
       any picture in pictures { picture.get(done) == color }
     }
@@ -165,7 +160,7 @@ fn searched_hint(search: Search, charted: Picture) -> Hint {
 
     if charted.get(square) == floss { continue }
     if pictures.any(picture => picture.get(square) != floss) { continue }
-    match search.find_supposing(Supposition { square, floss, is_cross: false }, edit rng) {
+    match solver.find_supposing(Supposition { square, floss, is_cross: false }) {
       :found(picture) => pictures.push(picture)
       :impossible => return :forced(Certainty { square, floss })
       :gave_up => return :undecided
@@ -184,9 +179,7 @@ fn searched_hint(search: Search, charted: Picture) -> Hint {
 }
 
 spec fn all_fit(pictures: [Picture], evidence: Evidence) -> Bool {
-  every picture in pictures {
-    evidence.agrees_with(picture) and evidence.is_back_of(picture)
-  }
+  every picture in pictures { could_be(picture, evidence) }
 }
 
 // Points out the likeliest cross that isn't charted and isn't forced.
@@ -200,9 +193,7 @@ pub fn likely_hint(evidence: Evidence, charted: Picture) -> Hint {
   // Nor is a cross that can't be there ever called likely.
   claim if result is :likely(guess) {
     guess.votes * 2 > guess.out_of and any picture: Picture {
-      evidence.agrees_with(picture)
-        and evidence.is_back_of(picture)
-        and picture.get(guess.square) == guess.floss
+      could_be(picture, evidence) and picture.get(guess.square) == guess.floss
     }
   }
 
@@ -211,17 +202,15 @@ pub fn likely_hint(evidence: Evidence, charted: Picture) -> Hint {
   // A player whose chart fits is never shown another, since their own will do as the rival.
   claim if result is :likely(guess) and evidence.fits(charted) { guess.rival == charted }
 
-  deduction = deduce(clues_of(evidence))
-  search = Search(evidence, deduction)
-  var rng = random.new(1)
-  pictures = sample(search, edit rng)
+  var solver = Solver(evidence)
+  pictures = solver.sample(sample_size)
   if pictures.is_empty() { return :undecided }
   for (square, floss) in uncharted_by_votes(pictures, charted) {
     votes = pictures.count(picture => picture.get(square) == floss)
     if votes * 2 <= pictures.size { break }
     prove any picture in pictures { picture.get(square) == floss }
-    if deduction.is_sure(square, floss) { continue }
-    match search.find_supposing(Supposition { square, floss, is_cross: false }, edit rng) {
+    if solver.deduction.is_sure(square, floss) { continue }
+    match solver.find_supposing(Supposition { square, floss, is_cross: false }) {
       :found(other) => {
         rival = if evidence.fits(charted) { charted } else { other }
         return :likely(Guess { square, floss, votes, out_of: pictures.size, rival })
@@ -232,17 +221,6 @@ pub fn likely_hint(evidence: Evidence, charted: Picture) -> Hint {
   }
 
   :none_likely
-}
-
-fn sample(search: Search, edit rng: random.Rng) -> List<Picture> {
-  claim all_fit(result, search.evidence)
-
-  var pictures = List<Picture>()
-  for _ in 0..sample_size {
-    if search.attempt(edit rng) is :found(picture) { pictures.push(picture) }
-  }
-
-  pictures
 }
 
 // The crosses that these pictures have and the chart doesn't, with the commonest first.

@@ -115,13 +115,12 @@ test "with three colors and many windows, the hints still agree with brute force
 // Whether each cross that the hints don't give has a picture that fits without it. A real sampler
 // is too large for brute force, so the search proposes those, and they're checked by sewing them.
 fn leaves_out_nothing(evidence: Evidence, picture: Picture, forced: Picture) -> Bool {
-  search = Search(evidence, deduce(clues_of(evidence)))
-  var rng = random.new(2)
-  var rivals = sample(search, edit rng)
+  var solver = Solver(evidence, seed: 2)
+  var rivals = solver.sample(sample_size)
   for square, floss in picture {
     if forced.has(square) or rivals.any(rival => rival.get(square) != floss) { continue }
     supposition = Supposition { square, floss, is_cross: false }
-    if search.find_supposing(supposition, edit rng) is :found(rival) { rivals.push(rival) }
+    if solver.find_supposing(supposition) is :found(rival) { rivals.push(rival) }
   }
 
   expect rivals.all(rival => evidence.fits(rival))

@@ -1,9 +1,6 @@
 import ./cloth { all_squares }
-import ./clues { clues_of }
-import ./deduction { deduce }
 import ./helpers { SmallTrial, Trial, all_that_fit }
-
-fn search_of(evidence: Evidence) -> Search { Search(evidence, deduce(clues_of(evidence))) }
+import ./solver { Solver }
 
 test "a supposition is impossible just when no picture that fits has it" (
   trial: SmallTrial,
@@ -11,7 +8,7 @@ test "a supposition is impossible just when no picture that fits has it" (
 ) {
   set_time_limit(120s)
   evidence = trial.evidence()
-  (search, pictures) = (search_of(evidence), all_that_fit(evidence))
+  (search, pictures) = (Solver(evidence).search, all_that_fit(evidence))
   var rng = random.new(1)
   for skein in evidence.skeins {
     floss = skein.floss
@@ -28,7 +25,7 @@ test "a supposition is impossible just when no picture that fits has it" (
 
 test "what's true of the sampler is never called impossible" (trial: Trial) {
   set_time_limit(120s)
-  search = search_of(trial.evidence())
+  search = Solver(trial.evidence()).search
   var rng = random.new(1)
   for square, floss in trial.picture() {
     if (square.row + square.column) % 5 != 0 { continue }

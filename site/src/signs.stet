@@ -1,13 +1,10 @@
 // Whether the player is done with a color. Like a verdict, that's worked out from the evidence
 // alone. If it went by the picture, a player could try out squares until the tick came.
-import random
 import ./cloth { Floss, Picture, Square }
-import ./clues { clues_of }
-import ./deduction { Deduction, deduce, is_true_of }
-import ./doubt { Verdict, could_be, find_rival }
-import ./evidence { Evidence, Skein }
+import ./doubt { Verdict }
+import ./evidence { Evidence, Skein, could_be }
 import ./numbering { none_to_spare }
-import ./search { Search }
+import ./solver { Solver }
 
 // A color is settled if every picture that fits has it in the same squares, and otherwise it's
 // open. It's too tangled if the search gave up.
@@ -20,17 +17,15 @@ pub fn place_colors(evidence: Evidence) -> Placings {
   claim every skein in evidence.skeins { result.has(skein.floss) }
   claim every floss, placing in result { is_placing_of(placing, floss, evidence) }
 
-  deduction = deduce(clues_of(evidence))
-  search = Search(evidence, deduction)
-  var rng = random.new(1), placings = Placings()
-  outcome = search.find(edit rng)
+  var solver = Solver(evidence), placings = Placings()
+  first = solver.find()
   for done, skein in evidence.skeins {
     invariant every earlier in evidence.skeins[..done] { placings.has(earlier.floss) }
 
-    placings[skein.floss] = match outcome {
-      :found(picture) => place(skein.floss, picture, search, deduction, edit rng)
-      :impossible => panic("the sampler's own picture fits")
-      :gave_up => :too_tangled
+    placings[skein.floss] = if first is some(picture) {
+      place(skein.floss, picture, edit solver)
+    } else {
+      :too_tangled
     }
   }
 
@@ -38,30 +33,20 @@ pub fn place_colors(evidence: Evidence) -> Placings {
 }
 
 // Whether any of this picture's crosses of one color could be somewhere else.
-fn place(
-  floss: Floss,
-  picture: Picture,
-  search: Search,
-  deduction: Deduction,
-  edit rng: random.Rng,
-) -> Placing {
-  proved require could_be(picture, search.evidence)
-  proved require any skein in search.evidence.skeins { skein.floss == floss }
-  proved require every other: Picture {
-    if search.evidence.agrees_with(other) { is_true_of(deduction, other) and search.admits(other) }
-  }
-
-  claim is_placing_of(result, floss, search.evidence)
+fn place(floss: Floss, picture: Picture, edit solver: Solver) -> Placing {
+  proved require could_be(picture, solver.search.evidence)
+  proved require any skein in solver.search.evidence.skeins { skein.floss == floss }
+  claim is_placing_of(result, floss, solver.search.evidence)
 
   squares = picture.keys().filter(square => picture.get(square) == floss)
   for done, square in squares {
     invariant every other: Picture {
       every kept in squares[..done] {
-        if search.evidence.agrees_with(other) { other.get(kept) == floss }
+        if solver.search.evidence.agrees_with(other) { other.get(kept) == floss }
       }
     }
 
-    match find_rival(picture, square, search, deduction, edit rng) {
+    match solver.find_rival(picture, square) {
       :found(_) => return :open
       :impossible => continue
       :gave_up => return :too_tangled
@@ -70,7 +55,7 @@ fn place(
 
   // A picture that has all of these crosses has none of that color left for another square.
   prove every other: Picture {
-    if search.evidence.agrees_with(other) { are_alike_in(floss, picture, other) }
+    if solver.search.evidence.agrees_with(other) { are_alike_in(floss, picture, other) }
   } by {
     none_to_spare(picture, other, floss)
   }

@@ -1,3 +1,5 @@
+import ./clues { clues_of }
+import ./deduction { deduce }
 import ./doubt { judge }
 import ./evidence { observe }
 import ./helpers {

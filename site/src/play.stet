@@ -18,8 +18,6 @@ var history = undo.History<Chart>.new()
 var is_tearing = false
 var chosen_mark: Mark? = none
 var stroke: Stroke? = none
-var judged_ahead: (Evidence, Verdict)? = none
-var placed_ahead: (Evidence, Placings)? = none
 
 pub live album = @saved.value
 pub live sampler = @album.sampler()
@@ -46,45 +44,43 @@ pub live wrong = wrong_squares(@charted, @picture, @evidence.size)
 pub live can_undo = @history.can_undo()
 pub live can_redo = @history.can_redo()
 
-// If a chart fits before the worker has answered, the page judges for itself. So no chart that fits
-// is ever without its verdict, or without the tear that it earns.
-live judged = if @judged_ahead is some((seen, found)) and seen == @evidence {
-  found
-} else {
-  judge(@evidence)
-}
+// Judging can take most of a second. The signs have a worker of their own, so that they never wait
+// for a slow verdict.
+live judged = found_ahead(Job { find: judge })
+live placed = found_ahead(Job { find: place_colors })
+
+pub live placings = @placed.answer
 
 pub live verdict: Verdict? = if not @game.is_turned and @evidence.fits(@charted) {
-  @judged
+  @judged.answer
 } else {
   none
 }
 
 pub live doubtful: List<Square> = if @verdict is some(:in_doubt(squares)) { squares } else { [] }
 
-// Judging can take most of a second, so it's done beforehand, where it can't hold up a stroke.
-task judge_ahead {
-  run while not @game.is_turned
-  restart on @evidence
+// A function has to be stored in a record before a helper can send it to a worker.
+data Job<T> { find: fn(Evidence) -> T }
 
-  seen = copy @evidence
-  @judged_ahead = await worker.run(() => (seen, judge(seen)))
-}
+// Has a worker find an answer whenever the windows change, where it can't hold up a stroke. If the
+// answer is read before the worker has it, the page finds it on the spot. So no chart that fits is
+// ever without its verdict, or without the tear that it earns.
+helper found_ahead<T: Copy + Owned>(job: Job<T>) {
+  var latest: (Evidence, T)? = none
 
-// The same goes for the signs on the pencils. They have a task of their own, so that they never
-// wait for a slow verdict.
-pub live placings = if @placed_ahead is some((seen, found)) and seen == @evidence {
-  found
-} else {
-  place_colors(@evidence)
-}
+  pub live answer: T = if @latest is some((seen, found)) and seen == @evidence {
+    found
+  } else {
+    job.find(@evidence)
+  }
 
-task place_ahead {
-  run while not @game.is_turned
-  restart on @evidence
+  task ask_worker {
+    run while not @game.is_turned
+    restart on @evidence
 
-  seen = copy @evidence
-  @placed_ahead = await worker.run(() => (seen, place_colors(seen)))
+    (seen, work) = (copy @evidence, copy job)
+    @latest = await worker.run(() => (seen, work.find(seen)))
+  }
 }
 
 fn change_game(change: fn(edit Game)) {

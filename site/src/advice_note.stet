@@ -46,7 +46,7 @@ view HintText(hint: Hint) {
         "Chart it"
       </button>
       :mistaken(_) => <button class="link" on.click={advice.follow(event)}>"Rub it out"</button>
-      :chart_fits | :none_forced | :none_likely | :undecided => ""
+      :chart_fits | :none_forced | :none_likely | :too_tangled => ""
     }
   </p>
   if hint is :likely(guess) {
@@ -73,7 +73,7 @@ pub view Pointer(hint: Hint) {
       <Box class="mistaken" square={cross.square} floss={cross.floss} sign=""/>
     </g>
     :likely(guess) => <Box class="likely" square={guess.square} floss={guess.floss} sign="?"/>
-    :chart_fits | :none_forced | :none_likely | :undecided => <g/>
+    :chart_fits | :none_forced | :none_likely | :too_tangled => <g/>
   }
 }
 

@@ -41,7 +41,7 @@ fn Deduction.apply(edit self, clue: Clue) {
     if clue.holds(picture) and is_true_of(old self, picture) { is_true_of(self, picture) }
   }
 
-  match @verdict(clue) {
+  match @conclusion(clue) {
     :all_crosses => for square in @open_squares(clue) { @crosses[square] = clue }
     :no_crosses => for square in @open_squares(clue) { @ruled_out[(square, clue.floss)] = clue }
     :undecided => return
@@ -57,9 +57,9 @@ fn Deduction.open_squares(self, clue: Clue) -> List<Square> {
 }
 
 // What a clue says about those of its squares that are still open.
-type Verdict = all_crosses | no_crosses | undecided
+type Conclusion = all_crosses | no_crosses | undecided
 
-fn Deduction.verdict(self, clue: Clue) -> Verdict {
+fn Deduction.conclusion(self, clue: Clue) -> Conclusion {
   claim every picture: Picture {
     if clue.holds(picture) and is_true_of(self, picture) and result != :undecided {
       every square in clue.squares {

@@ -90,7 +90,7 @@ test "however the tears are scattered, earned ones lead to the true chart" {
   }
 
   game.turn()
-  expect game.honors(sampler) == [:true_chart, :unaided]
+  expect game.stars(sampler) == [:true_chart, :unaided]
 }
 
 test "where the search gives up, no square is called settled or in doubt" {

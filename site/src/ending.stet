@@ -4,7 +4,7 @@ import widgets/dialog
 import ./fabric { Miniature }
 import ./focus
 import ./front { BareBack }
-import ./game { Honor }
+import ./game { Star }
 import ./patterns { mirrored }
 import ./play
 import ./sewing
@@ -55,7 +55,7 @@ pub view Preview() {
 }
 
 pub view Result() {
-  live honors = play.game.honors(play.sampler)
+  live stars = play.game.stars(play.sampler)
   live earned_tears = play.game.earned_tears_made(play.sampler)
 
   <section class="slip result" aria-label="Result" aria-live="polite">
@@ -68,11 +68,11 @@ pub view Result() {
         </p>
       }
       <ul>
-        for honor in Honor.all {
-          <li class.earned={@honors.has(honor)}>
+        for star in Star.all {
+          <li class.earned={@stars.has(star)}>
             <Icon name={icons.star}/>
-            if not @honors.has(honor) { <span class="sr-only">"Not earned: "</span> }
-            {honor.label}
+            if not @stars.has(star) { <span class="sr-only">"Not earned: "</span> }
+            {star.label}
           </li>
         }
       </ul>

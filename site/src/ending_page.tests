@@ -8,7 +8,7 @@ fn legs(tab: BrowserTab) -> Int { tab.count(css(".leg")) }
 
 fn earned(tab: BrowserTab) -> List<Text> { tab.texts(css(".earned")) }
 
-test "a true chart is sewn from beginning to end, and earns its honors" {
+test "a true chart is sewn from beginning to end, and earns its stars" {
   tab = open_tab("/")
   tab.set_frame_rate(10)
   chart_the_duckling(tab)
@@ -63,7 +63,7 @@ test "an unfinished chart asks first, and its slips are ringed" {
   expect earned(tab).is_empty()
 }
 
-test "a hint costs its honor" {
+test "a hint costs its star" {
   tab = open_tab("/")
   tab.click("What's likely?")
   chart_the_duckling(tab)

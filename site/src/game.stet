@@ -204,13 +204,13 @@ pub fn wrong_squares(charted: Picture, picture: Picture, size: Int) -> List<Squa
   all_squares(size).filter(square => charted.get(square) != picture.get(square))
 }
 
-pub table Honor | label: Str {
-  true_chart    | "Every square right"
-  unaided       | "Right with no hints"
-  sparing       | "Right with a tear to spare"
+pub table Star | label: Str {
+  true_chart   | "Every square right"
+  unaided      | "Right with no hints"
+  sparing      | "Right with a tear to spare"
 }
 
-pub fn Game.honors(self, sampler: Sampler) -> List<Honor> {
+pub fn Game.stars(self, sampler: Sampler) -> List<Star> {
   // A true chart has the picture's crosses, in their colors, and no others.
   claim result.has(:true_chart)
     == (@is_turned and is_chart_of(@chart, sampler.picture(), sampler.size()))
@@ -219,7 +219,7 @@ pub fn Game.honors(self, sampler: Sampler) -> List<Honor> {
 
   picture = @front(sampler) else return []
   if not wrong_squares(crosses_in(@chart), picture, sampler.size()).is_empty() { return [] }
-  Honor.all.filter(honor => match honor {
+  Star.all.filter(star => match star {
     :true_chart => true
     :unaided => @hints == 0
     :sparing => @tears_left(sampler) > 0
@@ -324,6 +324,6 @@ pub proof fn twins_look_alike(
       and game.tears_left(one) == game.tears_left(other)
       and game.front(one) == game.front(other)
       and game.caption(one) == game.caption(other)
-      and game.honors(one) == game.honors(other)
+      and game.stars(one) == game.stars(other)
   }
 }

@@ -53,7 +53,7 @@ test "earned tears have no limit, and cost only the tear to spare" {
   for square in all_squares(6) { game.tear(duckling, square, verdict: :too_tangled) }
   expect game.tears_left(duckling) == 0 and game.earned_tears_made(duckling) == 32
   game.turn()
-  expect game.honors(duckling) == [:true_chart, :unaided]
+  expect game.stars(duckling) == [:true_chart, :unaided]
 }
 
 test "a turned frame takes no more tears or marks" {
@@ -64,27 +64,27 @@ test "a turned frame takes no more tears or marks" {
   expect game.torn.is_empty() and game.chart.is_empty()
 }
 
-test "a hint that's counted after the frame is turned takes no honor away" {
+test "a hint that's counted after the frame is turned takes no star away" {
   var game = solved()
   game.turn()
   game.count_hint()
-  expect game.honors(duckling) == [:true_chart, :unaided, :sparing]
+  expect game.stars(duckling) == [:true_chart, :unaided, :sparing]
 }
 
-test "a true chart earns its honors when the frame is turned, whatever dots it has" {
+test "a true chart earns its stars when the frame is turned, whatever dots it has" {
   var game = solved()
   game.set_chart(marked(game.chart, [at("A1")], :dot))
-  expect game.honors(duckling).is_empty()
+  expect game.stars(duckling).is_empty()
   game.turn()
-  expect game.honors(duckling) == [:true_chart, :unaided, :sparing]
+  expect game.stars(duckling) == [:true_chart, :unaided, :sparing]
 }
 
-test "hints and spent tears each cost an honor" {
+test "hints and spent tears each cost a star" {
   var game = solved()
   game.count_hint()
   for name in ["A1", "B5", "E5"] { game.tear(duckling, at(name)) }
   game.turn()
-  expect game.honors(duckling) == [:true_chart]
+  expect game.stars(duckling) == [:true_chart]
 }
 
 test "an extra cross, a missing one and a wrong color are all wrong" {
@@ -93,7 +93,7 @@ test "an extra cross, a missing one and a wrong color are all wrong" {
   game.turn()
   expect wrong_squares(crosses_in(game.chart), duckling.picture(), 6)
     == [at("A1"), at("D1"), at("F2")]
-  expect game.honors(duckling).is_empty()
+  expect game.stars(duckling).is_empty()
 }
 
 test "a game survives being saved" {

@@ -5,7 +5,7 @@ import widgets/shortcuts
 import ./cloth { Square }
 import ./commands
 import ./fabric { Yarn }
-import ./game { Honor, Mark }
+import ./game { Star, Mark }
 import ./markings { Chip, Doubts }
 import ./stitcher_card { CrossDiagram }
 
@@ -63,7 +63,7 @@ pub view Guide(on.close) {
     </section>
     <section>
       <div class="picture symbols stars">
-        for _ in Honor.all { <Icon name={icons.star}/> }
+        for _ in Star.all { <Icon name={icons.star}/> }
       </div>
       <p>
         <strong>"There are three stars to earn. "</strong>

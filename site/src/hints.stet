@@ -17,7 +17,7 @@ pub data Certainty { square: Square, floss: Floss, clue: Clue? = none, excluded:
 pub data Guess { square: Square, floss: Floss, votes: Int, out_of: Int, rival: Picture }
 
 // When nothing more is forced, the hint is chart_fits if the chart fits the visible thread, and
-// none_forced if it doesn't. A hint is undecided if the search gave up.
+// none_forced if it doesn't. A hint is too_tangled if the search gave up.
 pub type Hint =
   | forced(Certainty)
   | mistaken(Certainty)
@@ -25,7 +25,7 @@ pub type Hint =
   | chart_fits
   | none_forced
   | none_likely
-  | undecided
+  | too_tangled
 
 // Points out a charted cross that can't be there, or else one that must be and isn't charted.
 pub fn forced_hint(evidence: Evidence, charted: Picture) -> Hint {
@@ -56,7 +56,7 @@ pub fn forced_hint(evidence: Evidence, charted: Picture) -> Hint {
   // A chart is said to fit just when it does, so its player is never sent to tear or to guess.
   claim (result == :chart_fits) == evidence.fits(charted)
 
-  claim result is :forced(_) | :mistaken(_) | :chart_fits | :none_forced | :undecided
+  claim result is :forced(_) | :mistaken(_) | :chart_fits | :none_forced | :too_tangled
   claim is_news(result, charted)
 
   // A chart that fits has every forced cross and none that's ruled out, so it needs no search.
@@ -94,7 +94,7 @@ spec fn is_news(hint: Hint, charted: Picture) -> Bool {
     :forced(cross) => charted.get(cross.square) != cross.floss
     :mistaken(cross) => charted.get(cross.square) == cross.floss
     :likely(guess) => charted.get(guess.square) != guess.floss
-    :chart_fits | :none_forced | :none_likely | :undecided => true
+    :chart_fits | :none_forced | :none_likely | :too_tangled => true
   }
 }
 
@@ -126,10 +126,10 @@ fn searched_hint(edit solver: Solver, charted: Picture) -> Hint {
   claim is_news(result, charted)
   claim match result {
     :forced(cross) | :mistaken(cross) => cross.clue is none
-    else => result is :none_forced | :undecided
+    else => result is :none_forced | :too_tangled
   }
 
-  first = solver.find() else return :undecided
+  first = solver.find() else return :too_tangled
   var pictures: List<Picture> = [first]
   for square, floss in charted {
     invariant pictures.has(first) and all_fit(pictures, solver.search.evidence)
@@ -141,7 +141,7 @@ fn searched_hint(edit solver: Solver, charted: Picture) -> Hint {
     match solver.find_supposing(Supposition { square, floss, is_cross: true }) {
       :found(picture) => pictures.push(picture)
       :impossible => return :mistaken(Certainty { square, floss })
-      :gave_up => return :undecided
+      :gave_up => return :too_tangled
     }
   }
 
@@ -163,7 +163,7 @@ fn searched_hint(edit solver: Solver, charted: Picture) -> Hint {
     match solver.find_supposing(Supposition { square, floss, is_cross: false }) {
       :found(picture) => pictures.push(picture)
       :impossible => return :forced(Certainty { square, floss })
-      :gave_up => return :undecided
+      :gave_up => return :too_tangled
     }
   }
 
@@ -185,7 +185,7 @@ spec fn all_fit(pictures: [Picture], evidence: Evidence) -> Bool {
 // Points out the likeliest cross that isn't charted and isn't forced.
 pub fn likely_hint(evidence: Evidence, charted: Picture) -> Hint {
   // A forced cross is never passed off as a guess, nor a guess as anything more.
-  claim result is :likely(_) | :none_likely | :undecided
+  claim result is :likely(_) | :none_likely | :too_tangled
   claim if result is :likely(guess) {
     evidence.fits(guess.rival) and guess.rival.get(guess.square) != guess.floss
   }
@@ -204,7 +204,7 @@ pub fn likely_hint(evidence: Evidence, charted: Picture) -> Hint {
 
   var solver = Solver(evidence)
   pictures = solver.sample(sample_size)
-  if pictures.is_empty() { return :undecided }
+  if pictures.is_empty() { return :too_tangled }
   for (square, floss) in uncharted_by_votes(pictures, charted) {
     votes = pictures.count(picture => picture.get(square) == floss)
     if votes * 2 <= pictures.size { break }
@@ -216,7 +216,7 @@ pub fn likely_hint(evidence: Evidence, charted: Picture) -> Hint {
         return :likely(Guess { square, floss, votes, out_of: pictures.size, rival })
       }
       :impossible => continue
-      :gave_up => return :undecided
+      :gave_up => return :too_tangled
     }
   }
 

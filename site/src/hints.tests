@@ -168,5 +168,5 @@ test "where the search gives up, the hint says so, and doesn't say that nothing 
 
   // With a cross in every square and no window, a single bare square dooms an attempt.
   crowded = read_pattern("rgbrgb gbrgbr brgbrg rgbrgb gbrgbr brgbrg")
-  expect forced_hint(observe(crowded, 6, :ada, []), Picture()) == :undecided
+  expect forced_hint(observe(crowded, 6, :ada, []), Picture()) == :too_tangled
 }

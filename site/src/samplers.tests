@@ -67,7 +67,7 @@ test "every sampler's three stars can be earned by charting only what's forced" 
   }
 
   game.turn()
-  expect game.honors(sampler) == [:true_chart, :unaided, :sparing]
+  expect game.stars(sampler) == [:true_chart, :unaided, :sparing]
 }
 
 test "a sampler's picture is its pattern turned left to right" {

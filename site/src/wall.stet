@@ -39,7 +39,7 @@ pub view Wall() {
 
 view Hanging(sampler: Sampler, number: Int, game: Game) {
   size = sampler.size()
-  honors = game.honors(sampler).size
+  stars = game.stars(sampler).size
 
   <button
     class="plain hanging"
@@ -47,7 +47,7 @@ view Hanging(sampler: Sampler, number: Int, game: Game) {
     aria-label="Sampler {number}"
     aria-description={
       if game.caption(sampler) is some(caption) {
-        "the {caption.animal}, with {honors.with_noun("star", "stars")}"
+        "the {caption.animal}, with {stars.with_noun("star", "stars")}"
       } else {
         "facing the wall"
       }
@@ -68,7 +68,7 @@ view Hanging(sampler: Sampler, number: Int, game: Game) {
     </span>
     <span class="caption">
       "No. {number}"
-      for _ in 0..honors { <Icon name={icons.star}/> }
+      for _ in 0..stars { <Icon name={icons.star}/> }
     </span>
   </button>
 }

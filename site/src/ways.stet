@@ -106,7 +106,7 @@ fn step_weight(evidence: Evidence, from: Square, to: Square, is_pinned: Bool) ->
     result >= 1.0
   }
 
-  if not is_pinned and would_show(evidence, from, to) { return 0.0 }
+  if not is_pinned and shows_join(evidence, from, to) { return 0.0 }
   if (from.column - to.column).abs() + (from.row - to.row).abs() == 1 {
     neighbor_weight
   } else {
@@ -115,7 +115,7 @@ fn step_weight(evidence: Evidence, from: Square, to: Square, is_pinned: Bool) ->
 }
 
 // Whether a window would show the thread being carried between a cross and the next one.
-fn would_show(evidence: Evidence, first: Square, second: Square) -> Bool {
+fn shows_join(evidence: Evidence, first: Square, second: Square) -> Bool {
   claim result == is_join_seen(first, second, evidence.stitcher, evidence.windows)
 
   match evidence.stitcher.method {

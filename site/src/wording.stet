@@ -74,7 +74,7 @@ pub fn headline(hint: Hint) -> Text {
     :likely(guess) => "Only likely: {guess.square.name()} may be {guess.floss.label}."
     :chart_fits | :none_forced => "No other forced cross was found."
     :none_likely => "No guess stands out."
-    :undecided => "This is too tangled to tell."
+    :too_tangled => "This is too tangled to tell."
   }
 }
 
@@ -90,7 +90,7 @@ pub fn reason(hint: Hint, stitcher: Stitcher, tears_left: Int) -> Text {
     :none_forced => "To go further, tear a window or finish any chart that fits."
     :none_likely =>
       "Apart from what's forced, no uncharted cross is in more than half of the trial charts."
-    :undecided => "Some cross may still be forced. Another window may make it plain."
+    :too_tangled => "Some cross may still be forced. Another window may make it plain."
   }
 }
 

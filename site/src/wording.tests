@@ -14,8 +14,8 @@ test "colors are listed as in a sentence" {
 }
 
 test "a search that gave up doesn't tell the player to guess" {
-  expect headline(:undecided) == "This is too tangled to tell."
-  expect reason(:undecided, :ada, 0).starts_with("Some cross may still be forced.")
+  expect headline(:too_tangled) == "This is too tangled to tell."
+  expect reason(:too_tangled, :ada, 0).starts_with("Some cross may still be forced.")
 }
 
 test "a verdict that's too tangled says so, and is a reason not to turn the frame" {

@@ -108,7 +108,7 @@ It's all in site/src.
 | numbering, backs, proofs/ | What the claims mean by a cross's number and by a picture's back, and the lemmas |
 | patterns, samplers, game, stroke, album | The puzzles, and a player's work on them |
 | wording, coaching, shapes | Sentences and geometry |
-| play, advice, sewing, commands, focus, cursor, presses | The page's state |
+| play, asking, sewing, commands, focus, cursor, presses | The page's state |
 | The rest | Views, with their style sheets |
 
 A verdict usually takes 10 to 20 ms, and on the owl it can take a second. So a worker finds it whenever the windows change, and drawing doesn't wait for it. If it's needed before the worker has answered, as when a chart still fits after a tear or a reload, the page finds it on the spot. The same goes for which colors are settled, which has a worker of its own and is needed once a color has its full number. That's quicker, and at worst holds up a tear or a reload of the owl by about a third of a second.

@@ -20,7 +20,7 @@
   .squares:not(.tearing) button.hovered::after { box-shadow: inset 0 0 0 2px #33281c99 }
 }
 
-.aim {
+.tear-ring {
   fill: #fffaf052;
   stroke: #33281c;
   stroke-width: 4;

@@ -1,13 +1,13 @@
 // The back of the frame as something to work on, with a button over each square. What a press there
 // means is decided in presses.stet.
-import ./advice
-import ./advice_note { Example, Pointer }
+import ./asking
 import ./backing { Backing }
 import ./cloth { Square, all_squares }
 import ./clues { Clue, stretch_around }
 import ./coaching
 import ./cursor
 import ./focus
+import ./hint_marks { Example, HintMarks }
 import ./markings { Doubts, Marks, Tags }
 import ./play
 import ./presses
@@ -15,7 +15,7 @@ import ./shapes { full_width, margin, middle_of, ragged_path, squares_path, view
 import ./wording
 
 // A hint that speaks of lit squares keeps them lit, wherever the cursor is.
-live stretch: Clue? = if advice.stretch.is_empty()
+live stretch: Clue? = if asking.stretch.is_empty()
     and play.floss is some(floss)
     and cursor.square is some(square) {
   stretch_around(play.evidence, play.charted, floss, square)
@@ -23,7 +23,7 @@ live stretch: Clue? = if advice.stretch.is_empty()
   none
 }
 
-live lit: List<Square> = if @stretch is some(clue) { clue.squares } else { advice.stretch }
+live lit: List<Square> = if @stretch is some(clue) { clue.squares } else { asking.stretch }
 
 pub view Board() {
   live size = play.evidence.size
@@ -33,8 +33,8 @@ pub view Board() {
     <path class="stretch" d={squares_path(@lit)}/>
     <Doubts squares={play.doubtful}/>
     <Marks chart={play.chart} tags={play.tags}/>
-    if advice.hint is some(hint) {
-      <Pointer hint={hint}/>
+    if asking.hint is some(hint) {
+      <HintMarks hint={hint}/>
     } else if play.tool != :tear
         and coaching.worked_example(play.evidence, play.charted) is some(tag) {
       <Example tag={tag}/>
@@ -42,7 +42,7 @@ pub view Board() {
     <Tags tags={play.tags} charted={play.charted} size={@size}/>
     if play.tool == :tear and cursor.square is some(square) and play.can_tear(square) {
       <path
-        class="aim"
+        class="tear-ring"
         d={ragged_path(square, :core)}
         transform="translate({middle_of(square).text()})"
       />

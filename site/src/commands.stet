@@ -1,6 +1,6 @@
 // The keyboard's shortcuts, which are also what the guide lists.
 import widgets/shortcuts { Command, Keys }
-import ./advice { Question }
+import ./asking { Question }
 import ./game { Mark }
 import ./play
 
@@ -35,7 +35,7 @@ pub fn hear(event: KeyEvent) {
   match chosen {
     :pick(mark) => play.choose_pencil(mark)
     :tear => play.toggle_tearing()
-    :ask(question) => advice.ask(question)
+    :ask(question) => asking.ask(question)
     :undo => play.undo_stroke()
     :redo => play.redo_stroke()
   }

@@ -53,12 +53,12 @@ test "an earned tear has no ring and makes no window outside the squares in doub
   expect tab.has_text(css(".note"), "That earns you a tear, on any outlined square.")
   tab.click("Tear a window")
   tab.hover("F6")
-  expect tab.count(css(".aim")) == 1
+  expect tab.count(css(".tear-ring")) == 1
   tab.hover("A1")
-  expect tab.count(css(".aim")) == 0
+  expect tab.count(css(".tear-ring")) == 0
   tab.click("A1")
   for key in ["enter", "enter", "space"] { tab.press_in("A1", key) }
-  expect tab.count(css(".aim")) == 0 and windows(tab) == 4 and mark_at(tab, "A1") == "blank"
+  expect tab.count(css(".tear-ring")) == 0 and windows(tab) == 4 and mark_at(tab, "A1") == "blank"
   expect tab.has_text(css(".note"), "An earned tear can go only on a square in doubt")
   expect tears(tab) == "1 earned" and is_in_hand(tab, "Tear a window")
 }
@@ -153,7 +153,7 @@ test "where the page can't tell, it says so, and the earned tear may go on any p
   expect tab.has_text(css("dialog[open]"), words)
   for label in ["Keep charting", "Tear a window"] { tab.click(label) }
   tab.press_in("G4", "enter")
-  expect windows(tab) == 7 and tab.count(css(".aim")) == 0
+  expect windows(tab) == 7 and tab.count(css(".tear-ring")) == 0
 
   // G5 is beside two windows, so it's plainly not in doubt.
   tab.press_in("G5", "enter")

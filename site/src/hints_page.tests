@@ -37,7 +37,8 @@ test "a forced hint reads a tag, points at its square and can be charted" {
   expect reason(tab)
     == ["The orange tag 1d is on hole d of cross 1, which is that cross's top left corner."]
   expect tab.count(css(`.forced[data-hinted="F2"]`)) == 1
-  expect (tab.attribute(css(".ring"), "cx"), tab.attribute(css(".ring"), "cy")) == ("500", "100")
+  expect (tab.attribute(css(".hole-circle"), "cx"), tab.attribute(css(".hole-circle"), "cy"))
+    == ("500", "100")
   tab.click("Chart it")
   expect mark_at(tab, "F2") == "orange cross" and headline(tab).is_empty()
 }
@@ -216,7 +217,8 @@ test "a cross that's ruled out is given its reason, for as long as the crosses s
   tab.click("What's forced?")
   words = "Ruled out: C2 isn't gold. Such a cross would have left a strand of its own at the ringed hole, and it hasn't."
   expect hint(tab) == words
-  expect (tab.attribute(css(".ring"), "cx"), tab.attribute(css(".ring"), "cy")) == ("300", "100")
+  expect (tab.attribute(css(".hole-circle"), "cx"), tab.attribute(css(".hole-circle"), "cy"))
+    == ("300", "100")
   tab.right_click("F6")
   expect mark_at(tab, "F6") == "dot" and hint(tab) == words
   tab.click("A1")

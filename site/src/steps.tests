@@ -21,8 +21,8 @@ pub fn tear_at(tab: BrowserTab, name: Str) {
 pub fn windows(tab: BrowserTab) -> Int { tab.count(css("#torn-face .tear")) }
 
 pub fn ring(tab: BrowserTab) -> Text? {
-  if tab.count(css(".aim")) == 0 { return none }
-  tab.attribute(css(".aim"), "transform")
+  if tab.count(css(".tear-ring")) == 0 { return none }
+  tab.attribute(css(".tear-ring"), "transform")
 }
 
 pub fn newest_window(tab: BrowserTab) -> Text? {

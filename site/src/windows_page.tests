@@ -152,7 +152,7 @@ test "the ring on any square is within the rim, and goes round just the linen th
     var rings = List<Outline>()
     for window in torn {
       tab.focus(window.name())
-      ring = outline(tab, ".aim", ".aim")
+      ring = outline(tab, ".tear-ring", ".tear-ring")
 
       // The ring's line is four wide.
       expect fills_rim(ring, window, room: 2.0)

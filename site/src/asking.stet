@@ -1,4 +1,4 @@
-// The hint that the player last asked for.
+// Asking for a hint and following it, and the one that was last asked for.
 import ./cloth { Picture, Square }
 import ./evidence { Evidence }
 import ./focus

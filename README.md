@@ -107,7 +107,7 @@ It's all in site/src.
 | clues, deduction, ways, search, solver, hints, doubt, signs | From the thread to what's forced, likely, in doubt or done |
 | numbering, backs, proofs/ | What the claims mean by a cross's number and by a picture's back, and the lemmas |
 | patterns, samplers, game, stroke, album | The puzzles, and a player's work on them |
-| wording, coaching, shapes | Sentences and geometry |
+| advice, wording, shapes | What to do next, sentences and geometry |
 | play, asking, sewing, commands, focus, cursor, presses | The page's state |
 | The rest | Views, with their style sheets |
 

@@ -1,6 +1,6 @@
 // The note on the desk, with the verdict and either the advice or a hint.
+import ./advice { Advice }
 import ./asking
-import ./coaching
 import ./fabric { Miniature }
 import ./hints { Hint }
 import ./play
@@ -13,13 +13,13 @@ pub view AdviceNote() {
         <p class="verdict" class.settled={verdict == :only_chart}>{wording.verdict(verdict)}</p>
       }
       if play.tool == :tear {
-        <p>{coaching.aiming(play.verdict, play.tears_left)}</p>
+        <AdviceText given={advice.aiming(play.verdict, play.tears_left)}/>
       } else if asking.hint is some(hint) {
         <HintText hint={hint}/>
       } else if play.verdict is some(verdict) {
-        <p>{coaching.last_step(verdict, play.tears_left)}</p>
+        <AdviceText given={advice.last_step(verdict, play.tears_left)}/>
       } else {
-        <p>{coaching.next_step(play.evidence, play.charted, play.tears_left)}</p>
+        <AdviceText given={advice.next_step(play.evidence, play.charted, play.tears_left)}/>
       }
     </div>
     <div class="questions">
@@ -30,6 +30,10 @@ pub view AdviceNote() {
       <button class="unsure" on.click={asking.ask(:what_is_likely)}>"What's likely?"</button>
     </div>
   </section>
+}
+
+view AdviceText(given: Advice) {
+  <p>{wording.guidance(given, play.evidence.stitcher)}</p>
 }
 
 view HintText(hint: Hint) {

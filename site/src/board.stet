@@ -1,10 +1,10 @@
 // The back of the frame as something to work on, with a button over each square. What a press there
 // means is decided in presses.stet.
+import ./advice
 import ./asking
 import ./backing { Backing }
 import ./cloth { Square, all_squares }
 import ./clues { Clue, stretch_around }
-import ./coaching
 import ./cursor
 import ./focus
 import ./hint_marks { Example, HintMarks }
@@ -36,7 +36,7 @@ pub view Board() {
     if asking.hint is some(hint) {
       <HintMarks hint={hint}/>
     } else if play.tool != :tear
-        and coaching.worked_example(play.evidence, play.charted) is some(tag) {
+        and advice.worked_example(play.evidence, play.charted) is some(tag) {
       <Example tag={tag}/>
     }
     <Tags tags={play.tags} charted={play.charted} size={@size}/>

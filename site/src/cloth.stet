@@ -30,6 +30,10 @@ pub table Corner | right: Int | down: Int | label: Str {
 // The color of each cross. A square that isn't listed is bare.
 pub type Picture = Map<Square, Floss>
 
+pub fn count_crosses(picture: Picture, floss: Floss) -> Int {
+  picture.count((_, color) => color == floss)
+}
+
 pub fn Square.hole(self, corner: Corner) -> Hole {
   Hole { x: @column + corner.right, y: @row + corner.down }
 }

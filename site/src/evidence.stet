@@ -4,7 +4,7 @@ import ./backs {
   are_numbers_of, are_skeins_of, is_join_seen, is_on_back, is_on_cloth, is_pinned, is_read_truly,
   is_seen, is_seen_on_back, misses_no_join, misses_nothing, would_show,
 }
-import ./cloth { Corner, Floss, Hole, Picture, Square }
+import ./cloth { Corner, Floss, Hole, Picture, Square, count_crosses }
 import ./habits { Step, Stitcher, corner_of }
 import ./numbering { total_of }
 import ./thread { Pass, Stitch, joins, sew, visits_crosses }
@@ -44,8 +44,7 @@ pub fn skeins_of(picture: Picture) -> List<Skein> {
   claim are_skeins_of(result, picture)
   claim every skein in result { skein.crosses > 0 }
 
-  counted =
-    Floss.all.map(floss => Skein { floss, crosses: picture.count((_, color) => color == floss) })
+  counted = Floss.all.map(floss => Skein { floss, crosses: count_crosses(picture, floss) })
   used = counted.filter(skein => skein.crosses > 0)
   prove every _, floss in picture {
     counted[Int(floss)].floss == floss and used.has(counted[Int(floss)])
@@ -140,7 +139,7 @@ pub fn Evidence.fits(self, picture: Picture) -> Bool {
 
 // Whether one of its colors would, whatever the others are like.
 pub fn Evidence.fits_color(self, picture: Picture, skein: Skein) -> Bool {
-  picture.count((_, floss) => floss == skein.floss) == skein.crosses
+  count_crosses(picture, skein.floss) == skein.crosses
     and strands_shown(picture, skein.floss, @stitcher, @windows)
       == @strands.filter(strand => strand.floss == skein.floss)
 }
@@ -199,6 +198,11 @@ pub fn Evidence.tags(self) -> List<Pin> {
   }
 
   tags.sorted_by(tag => (Int(tag.floss), tag.pass.cross))
+}
+
+// The tags whose crosses aren't charted in their color.
+pub fn uncharted(tags: [Pin], charted: Picture) -> List<Pin> {
+  tags.filter(tag => charted.get(tag.square) != tag.floss)
 }
 
 // Whether the crosses at both ends of a strand have been charted, so that it has no more to tell.

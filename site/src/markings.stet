@@ -1,6 +1,6 @@
 // What's written on the paper: the player's marks, the squares in doubt and the holes' numbers.
 import ./cloth { Hole, Picture, Square }
-import ./evidence { Pin }
+import ./evidence { Pin, uncharted }
 import ./game { Chart, Mark }
 import ./shapes { full_width, middle_of, point_of }
 
@@ -43,7 +43,7 @@ pub view Doubts(squares: [Square]) {
 
 // The numbers of the holes whose crosses are still to be charted.
 pub view Tags(tags: [Pin], charted: Picture, size: Int) {
-  live waiting = tags.filter(tag => charted.get(tag.square) != tag.floss)
+  live waiting = uncharted(tags, charted)
 
   for hole in Set.of(@waiting.map(tag => tag.pass.hole)) key "{hole.x},{hole.y}" {
     <TagStack hole={hole} tags={@waiting.filter(tag => tag.pass.hole == hole)} size={size}/>

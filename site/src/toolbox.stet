@@ -1,5 +1,6 @@
 // The pencils, and the means to tear and to undo.
 import icons { Icon }
+import ./cloth { count_crosses }
 import ./evidence { Skein }
 import ./game { Mark }
 import ./play
@@ -52,7 +53,7 @@ pub view Toolbox() {
 }
 
 view ColoredPencil(skein: Skein) {
-  live count = play.charted.count((_, floss) => floss == skein.floss)
+  live count = count_crosses(play.charted, skein.floss)
   live is_full = @count == skein.crosses
 
   // Only a full color reads the placings, which may have to be found on the spot.

@@ -1,8 +1,9 @@
 import random
-import ./cloth { Floss, all_squares }
+import ./cloth { all_squares }
 import ./evidence { observe }
-import ./helpers { scattered }
+import ./helpers { at, scattered }
 import ./samplers { samplers }
+import ./wording { guidance }
 
 // All that can be seen of one color of a picture, if it were sewn by itself.
 fn seen_alone(picture: Picture, floss: Floss, evidence: Evidence) -> Evidence {
@@ -38,7 +39,7 @@ test "with crosses enough, the advice names just the colors that don't fit, and 
     evidence = sampler.evidence(scattered(size, seed % 5, seed))
     charted = jumbled(truth, size, edit rng)
     if evidence.fits(charted) { continue }
-    words = next_step(evidence, charted, seed % 2)
+    words = guidance(next_step(evidence, charted, seed % 2), evidence.stitcher)
     expect words.contains("doesn't fit")
     named = words.replace(",", " ").replace(".", " ")
     misfits = Floss.all.filter(
@@ -52,4 +53,17 @@ test "with crosses enough, the advice names just the colors that don't fit, and 
     expect words.contains("left to chart") == (waiting > 0)
     if waiting > 0 { expect words.contains(" {waiting} tagged cross") }
   }
+}
+
+test "where the page can't tell and tears are left, the advice is to try any square" {
+  expect guidance(last_step(:too_tangled, 1), :ada)
+    == "Your chart fits all the thread that you can see. Another window may make it plain."
+}
+
+test "a tear in hand is kept to the squares in doubt only if it was earned by them" {
+  in_doubt = Verdict.in_doubt([at("D6"), at("E6")])
+  expect aiming(in_doubt, 0) == :aim_tear(:in_doubt)
+  expect [aiming(in_doubt, 1), aiming(:too_tangled, 0), aiming(none, 1)].all(
+    given => given == :aim_tear(:anywhere)
+  )
 }

@@ -1,15 +1,13 @@
 import random
 import ./cloth { all_squares }
 import ./evidence { observe }
-import ./helpers { at, scattered }
+import ./helpers { one_color_of, scattered, squares_at }
 import ./samplers { samplers }
 import ./wording { guidance }
 
 // All that can be seen of one color of a picture, if it were sewn by itself.
 fn seen_alone(picture: Picture, floss: Floss, evidence: Evidence) -> Evidence {
-  var alone = copy picture
-  alone.retain((_, color) => color == floss)
-  observe(alone, evidence.size, evidence.stitcher, evidence.windows)
+  observe(one_color_of(picture, floss), evidence.size, evidence.stitcher, evidence.windows)
 }
 
 // A picture with a few pairs of squares swapped, and perhaps a cross added, so no color is short.
@@ -32,7 +30,7 @@ fn jumbled(take picture: Picture, size: Int, edit rng: random.Rng) -> Picture {
 
 test "with crosses enough, the advice names just the colors that don't fit, and counts the tags" {
   set_time_limit(120s)
-  sampler = samplers[each(0..12)]
+  sampler = each(samplers)
   (truth, size) = (sampler.picture(), sampler.size())
   var rng = random.new(sampler.year)
   for seed in 0..25 {
@@ -61,7 +59,7 @@ test "where the page can't tell and tears are left, the advice is to try any squ
 }
 
 test "a tear in hand is kept to the squares in doubt only if it was earned by them" {
-  in_doubt = Verdict.in_doubt([at("D6"), at("E6")])
+  in_doubt = Verdict.in_doubt(squares_at("D6 E6"))
   expect aiming(in_doubt, 0) == :aim_tear(:in_doubt)
   expect [aiming(in_doubt, 1), aiming(:too_tangled, 0), aiming(none, 1)].all(
     given => given == :aim_tear(:anywhere)

@@ -1,5 +1,5 @@
 import test_tabs { css, open_blank_tab, open_tab }
-import ./steps { click_all, mark_at, tallies, tear_at, windows }
+import ./steps { click_all, mark_at, place_of, tallies, tear_at, windows }
 
 with test_tabs
 
@@ -30,7 +30,7 @@ test "a press that slides to another square doesn't tear the one where it began"
   tab = open_tab("/")
   tab.click("Tear a window")
   tab.drag("A4", "E5")
-  expect tab.count(css(`#torn-face [transform="translate(50.0 350.0)"]`)) == 0
+  expect tab.count(css("#torn-face [transform=\"{place_of("A4")}\"]")) == 0
 }
 
 test "pencils mark squares, and a second click rubs a mark out" {

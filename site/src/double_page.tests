@@ -1,8 +1,7 @@
 // The second half of a double click or tap lands on whatever the first half uncovered.
 import random
 import test_tabs { BrowserTab, css, open_tab, wait }
-import ./app
-import ./samplers { samplers }
+import ./helpers { duckling, fox, whale }
 import ./shapes { Point }
 import ./steps { click_in_place, mark_at, open_game, tallies, verdict, windows }
 
@@ -30,14 +29,14 @@ fn press_at(tab: BrowserTab, hand: Hand, point: Point) {
 }
 
 test "a double click on \"Keep charting\" leaves the fox as it was" {
-  tab = open_game(samplers[11], "", samplers[11].picture())
+  tab = open_game(fox, "", fox.picture())
   tab.click("Turn the frame")
   tab.double_click("Keep charting")
   expect tallies(tab) == ["50/50", "5/5", "5/5"]
 }
 
 test "a double click on \"Cancel\" marks nothing, and a click a second later does" {
-  tab = open_game(samplers[0], "B4 D6", samplers[0].picture())
+  tab = open_game(duckling, "B4 D6", duckling.picture())
   tab.click("Start over")
   tab.double_click("Cancel")
   expect mark_at(tab, "F4") == "blank" and verdict(tab) == ["Only your chart fits."]
@@ -47,7 +46,7 @@ test "a double click on \"Cancel\" marks nothing, and a click a second later doe
 }
 
 test "a double tap on the wall leaves the whale as it was" {
-  tab = open_game(samplers[5], "", samplers[5].picture())
+  tab = open_game(whale, "", whale.picture())
   tab.resize(390, 800)
   for target in ["Sampler 1", "Go to the wall"] {
     tab.tap(target)
@@ -76,7 +75,7 @@ test "presses that go on from one that uncovered the paper change nothing, and a
   (cover, hand) = (each(Cover.all), each(Hand.all))
   var rng = random.new(2 * Int(cover) + Int(hand))
   for has_tear in [false, true] {
-    tab = open_game(samplers[0], "B4", Map())
+    tab = open_game(duckling, "B4", Map())
     tab.resize(cover.width, cover.height)
     steps = cover.steps.split(',').list()
     if has_tear { tab.press_in("A1", "t") }
@@ -116,7 +115,7 @@ test "a double click beside the guide closes it, and marks nothing" {
 }
 
 test "a quick press on the paper counts if it's somewhere else, or follows one on the paper" {
-  tab = open_game(samplers[0], "B4", Map())
+  tab = open_game(duckling, "B4", Map())
   hand = each(Hand.all)
   tab.click("Start over")
   press_at(tab, hand, middle(tab, "Cancel"))

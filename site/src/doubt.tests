@@ -1,8 +1,9 @@
 import random
 import ./evidence { observe }
-import ./game { Game, Mark, wrong_squares }
+import ./game { Game, wrong_squares }
 import ./helpers {
-  SmallTrial, all_that_fit, busy_evidence, is_worth_listing, scattered, squares_at,
+  SmallTrial, all_that_fit, busy_evidence, chart_of, crowded_evidence, duckling, fox,
+  is_worth_listing, scattered, squares_at,
 }
 import ./patterns { read_pattern }
 import ./samplers { samplers }
@@ -50,11 +51,11 @@ test "real games have just these squares in doubt" {
 
 test "enough windows leave only one duckling" {
   torn = each("B4 D6", "B4 D6 A1", "B4 C4 E4 F6", "B2 C2 E2 B5 E5")
-  expect judge(samplers[0].evidence(squares_at(torn))) == :only_chart
+  expect judge(duckling.evidence(squares_at(torn))) == :only_chart
 }
 
 test "the fox's old tear leaves most of it in doubt" {
-  expect judge(samplers[11].evidence([])) is :in_doubt(squares) and squares.size == 82
+  expect judge(fox.evidence([])) is :in_doubt(squares) and squares.size == 82
 }
 
 test "a cloth that's all windows has only one chart" {
@@ -80,7 +81,7 @@ test "however the tears are scattered, earned ones lead to the true chart" {
     evidence = sampler.evidence(game.torn)
     verdict = judge(evidence)
     :found(charted) = Solver(evidence).search.find(edit rng) else panic("no chart was found")
-    game.set_chart(Map.of(charted.map((square, floss) => (square, Mark.cross(floss))), it => it))
+    game.set_chart(chart_of(charted))
     if verdict == :only_chart { break }
 
     // Wherever the chart is wrong, the player has been warned.
@@ -95,8 +96,5 @@ test "however the tears are scattered, earned ones lead to the true chart" {
 
 test "where the search gives up, no square is called settled or in doubt" {
   set_time_limit(120s)
-
-  // With a cross in every square and no window, a single bare square dooms an attempt.
-  crowded = read_pattern("rgbrgb gbrgbr brgbrg rgbrgb gbrgbr brgbrg")
-  expect judge(observe(crowded, 6, :ada, [])) == :too_tangled
+  expect judge(crowded_evidence()) == :too_tangled
 }

@@ -1,7 +1,6 @@
 // A drag charts the squares that it went over, and no others.
 import random
 import test_tabs { BrowserTab, css, open_tab }
-import ./app
 import ./cloth { Square, all_squares }
 import ./helpers { squares_at }
 

@@ -1,7 +1,8 @@
 // These read the drawings back, and compare them with what was worked out by hand.
 import test_tabs { BrowserTab, css, open_tab }
-import ./app
-import ./steps { chart_the_duckling, click_all, tear_at, turn_anyway_and_skip }
+import ./steps {
+  chart_the_duckling, click_all, newest_window, place_of, tear_at, turn_anyway_and_skip,
+}
 
 with test_tabs
 
@@ -18,7 +19,7 @@ const orange = "#cf5712"
 test "a window is drawn where it was torn" {
   tab = open_tab("/")
   tear_at(tab, "B5")
-  expect tab.attribute(css("#torn-face g:last-of-type"), "transform") == "translate(150.0 450.0)"
+  expect newest_window(tab) == place_of("B5")
 }
 
 test "the orange strand runs from the beak's last hole to the first foot's first" {

@@ -1,16 +1,12 @@
 // Tears that are earned once the allowance is spent.
 import test_tabs { BrowserTab, css, open_blank_tab, open_tab, wait }
-import ./app
-import ./helpers { at, lame_duckling }
-import ./samplers { samplers }
+import ./helpers { at, duckling, lame_duckling, owl }
 import ./steps {
-  chart_the_duckling, click_all, mark_at, open_game, outlined, tallies, tear_at, turn_and_skip,
-  verdict, windows,
+  chart_the_duckling, click_all, is_in_hand, mark_at, open_game, outlined, tallies, tear_at,
+  turn_and_skip, verdict, windows,
 }
 
 with test_tabs
-
-const duckling = samplers[0]
 
 // What the tear button says, to the eye and to a screen reader alike.
 fn tears(tab: BrowserTab) -> Text {
@@ -20,11 +16,9 @@ fn tears(tab: BrowserTab) -> Text {
   words
 }
 
-fn is_in_hand(tab: BrowserTab, tool: Str) -> Bool { tab.attribute(tool, "aria-pressed") == "true" }
-
 // The lame duckling with all three tears spent, and its foot at E6 charted last.
 fn open_lame_duckling() -> BrowserTab {
-  var charted = lame_duckling()
+  var charted = lame_duckling
   _ = charted.swap_remove(at("E6"))
   tab = open_game(duckling, "B4 C4 E4", charted)
   tab.click("Pencil for orange")
@@ -41,7 +35,7 @@ test "the only chart earns no tear" {
 }
 
 test "a tear that's left can go on a square that isn't in doubt" {
-  tab = open_game(duckling, "B4", lame_duckling())
+  tab = open_game(duckling, "B4", lame_duckling)
   expect tears(tab) == "2 left"
   tear_at(tab, "A1")
   expect windows(tab) == 3 and tears(tab) == "1 left"
@@ -144,7 +138,6 @@ test "tears are earned until only one chart fits, and last until the sampler is 
 // This is one of five that the search gave up on, in 14,000 games of the owl with scattered tears.
 test "where the page can't tell, it says so, and the earned tear may go on any papered square" {
   set_time_limit(120s)
-  owl = samplers[8]
   tab = open_game(owl, "G4 B5 A9 A7 I8 H5", owl.picture())
   words = "This is too tangled to tell whether another chart fits."
   expect verdict(tab) == [words] and outlined(tab, size: 9) == "" and tears(tab) == "1 earned"

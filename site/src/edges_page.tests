@@ -1,7 +1,6 @@
 // Each point of the grid belongs to one square, whatever is done there.
 import random
 import test_tabs { BrowserTab, css, open_tab, wait }
-import ./app
 import ./cloth { Square }
 import ./samplers { samplers }
 import ./steps { click_in_place, mark_at, newest_window, place_of, ring, windows }

@@ -1,5 +1,4 @@
 import test_tabs { BrowserTab, becomes_true, css, open_tab, wait }
-import ./app
 import ./steps { chart_the_duckling, click_all, tallies, turn_anyway_and_skip }
 
 with test_tabs

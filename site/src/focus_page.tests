@@ -1,6 +1,5 @@
 // Where the focus goes when a control's work takes the player somewhere else.
 import test_tabs { BrowserTab, css, open_blank_tab, open_tab, wait }
-import ./app
 import ./steps { chart_the_duckling, mark_at, turn_anyway_and_skip }
 
 with test_tabs

@@ -1,20 +1,16 @@
-import ./helpers { Spot, at, squares_at }
+import ./helpers { Spot, at, chart_of, duckling, squares_at }
 import ./samplers { samplers }
-
-const duckling = samplers[0]
 
 fn solved() -> Game {
   var game = Game()
-  game.set_chart(
-    Map.of(duckling.picture().map((square, floss) => (square, Mark.cross(floss))), entry => entry)
-  )
+  game.set_chart(chart_of(duckling.picture()))
   game
 }
 
 test "tears run out, and none is spent on the same window twice" {
   var game = Game()
   for name in ["D2", "A1", "A1", "G1", "B5", "E5", "F6"] { game.tear(duckling, at(name)) }
-  expect game.torn == [at("A1"), at("B5"), at("E5")]
+  expect game.torn == squares_at("A1 B5 E5")
 }
 
 // The squares where a tear would be made.
@@ -89,10 +85,9 @@ test "hints and spent tears each cost a star" {
 
 test "an extra cross, a missing one and a wrong color are all wrong" {
   var game = solved()
-  game.set_chart(marked(marked(game.chart, [at("A1"), at("F2")], :cross(:weld)), [at("D1")], none))
+  game.set_chart(marked(marked(game.chart, squares_at("A1 F2"), :cross(:weld)), [at("D1")], none))
   game.turn()
-  expect wrong_squares(crosses_in(game.chart), duckling.picture(), 6)
-    == [at("A1"), at("D1"), at("F2")]
+  expect wrong_squares(crosses_in(game.chart), duckling.picture(), 6) == squares_at("A1 D1 F2")
   expect game.stars(duckling).is_empty()
 }
 
@@ -104,8 +99,7 @@ test "a game survives being saved" {
 }
 
 fn saved(torn: Str, hints: Int) -> Game {
-  squares =
-    torn.words().list().map(name => "\{\"column\":{at(name).column},\"row\":{at(name).row}}")
+  squares = squares_at(torn).map(square => "\{\"column\":{square.column},\"row\":{square.row}}")
   json.decode<Game>("\{\"torn\":[{squares.join(",")}],\"hints\":{hints}}")
 }
 

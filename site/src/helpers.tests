@@ -1,10 +1,13 @@
+// Samplers, pictures and slow models that the tests share.
 import random
 import ./cloth { Floss, Picture, Square, all_squares }
 import ./clues { clues_of }
 import ./deduction { deduce }
 import ./evidence { Evidence, observe, strands_shown }
+import ./game { Chart, Mark }
 import ./habits { Stitcher }
 import ./patterns { read_pattern }
+import ./samplers { samplers }
 
 // The square with a name such as "C4".
 pub fn at(name: Str) -> Square {
@@ -14,8 +17,44 @@ pub fn at(name: Str) -> Square {
 
 pub fn squares_at(names: Str) -> List<Square> { names.words().list().map(at) }
 
-// The duckling with a foot at E6, and not at D6.
-pub fn lame_duckling() -> Picture { read_pattern("...yy. ...yyo y..yy. yyyyy. .yyyy. ..o.o.") }
+pub const duckling = samplers[0]
+pub const whale = samplers[5]
+pub const frog = samplers[7]
+pub const owl = samplers[8]
+pub const fox = samplers[11]
+
+// The duckling with one of its crosses moved.
+pub fn moved_duckling(from: Str, to: Str) -> Picture {
+  var picture = duckling.picture()
+  floss = picture.swap_remove(at(from)) else panic("{from} has no cross")
+  picture[at(to)] = floss
+  picture
+}
+
+pub const lame_duckling = moved_duckling("D6", "E6")
+
+// The fox with a gray cross and a black one swapped.
+pub fn swapped_fox() -> Picture {
+  var picture = fox.picture()
+  picture[at("I7")] = :soot
+  picture[at("H6")] = :slate
+  picture
+}
+
+// With a cross in every square and no window, a single bare square dooms an attempt, so the search
+// gives up.
+pub const crowded = read_pattern("rgbrgb gbrgbr brgbrg rgbrgb gbrgbr brgbrg")
+
+pub fn crowded_evidence() -> Evidence { observe(crowded, 6, :ada, []) }
+
+pub fn one_color_of(take picture: Picture, floss: Floss) -> Picture {
+  picture.retain((_, color) => color == floss)
+  picture
+}
+
+pub fn chart_of(picture: Picture) -> Chart {
+  Map.of(picture.map((square, floss) => (square, Mark.cross(floss))), entry => entry)
+}
 
 pub type Cell = bare | red | blue | green
 pub type Spot = Int where 0 <= it < 36

@@ -1,6 +1,9 @@
 import ./cloth { all_squares }
 import ./evidence { observe }
-import ./helpers { SmallTrial, all_that_fit, at, busy_evidence, is_worth_listing, scattered }
+import ./helpers {
+  SmallTrial, all_that_fit, at, busy_evidence, crowded_evidence, frog, is_worth_listing, scattered,
+  squares_at,
+}
 import ./patterns { read_pattern }
 import ./samplers { samplers }
 
@@ -49,7 +52,7 @@ test "a likely cross is in some of the pictures that fit, but not all" (trial: S
 
 test "a cross can be forced by a strand that isn't there" {
   // The last cross might be at A5, E4 or E5, but the way from B4 to column E leads past a window.
-  evidence = observe(read_pattern("..... r.... ..... .r... r...."), 5, :ada, [at("E1"), at("C4")])
+  evidence = observe(read_pattern("..... r.... ..... .r... r...."), 5, :ada, squares_at("E1 C4"))
   expect forced_hint(evidence, read_pattern("..... ..... ..... .r... ....."))
     == :forced(Certainty { square: at("A5"), floss: :madder })
 }
@@ -148,8 +151,7 @@ test "in real games with any number of tears, the hints miss no forced cross" {
 }
 
 test "careful tears can leave the frog to a guess, and the hints call it one" {
-  frog = samplers[7]
-  evidence = frog.evidence("F7 C5 B2 H8 B8 H5".words().list().map(at))
+  evidence = frog.evidence(squares_at("F7 C5 B2 H8 B8 H5"))
   forced = follow_forced(evidence)
   expect forced.size < frog.picture().size and leaves_out_nothing(evidence, frog.picture(), forced)
   expect likely_hint(evidence, forced) is :likely(_)
@@ -159,14 +161,11 @@ test "careful tears can leave the frog to a guess, and the hints call it one" {
 // see that there's no other way.
 test "a cross is called forced even where that takes a long search" {
   (number, tears, name) = each((9, "F6", "C9"), (7, "D9 G7 A6", "E6"), (12, "I8 E8 E7", "G10"))
-  evidence = samplers[number - 1].evidence(tears.words().list().map(at))
+  evidence = samplers[number - 1].evidence(squares_at(tears))
   expect follow_forced(evidence).has(at(name))
 }
 
 test "where the search gives up, the hint says so, and doesn't say that nothing is forced" {
   set_time_limit(120s)
-
-  // With a cross in every square and no window, a single bare square dooms an attempt.
-  crowded = read_pattern("rgbrgb gbrgbr brgbrg rgbrgb gbrgbr brgbrg")
-  expect forced_hint(observe(crowded, 6, :ada, []), Picture()) == :too_tangled
+  expect forced_hint(crowded_evidence(), Picture()) == :too_tangled
 }

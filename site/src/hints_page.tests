@@ -1,5 +1,4 @@
 import test_tabs { BrowserTab, css, open_tab }
-import ./app
 import ./steps { chart_the_duckling, click_all, mark_at, tallies, tear_at, turn_and_skip }
 
 with test_tabs

@@ -1,5 +1,4 @@
 import test_tabs { css, open_tab }
-import ./app
 import ./steps { chart_the_duckling, mark_at, tallies, turn_anyway_and_skip, windows }
 
 with test_tabs

@@ -1,7 +1,6 @@
 // What happens when a pointer wanders, or is used together with a key or another pointer.
 import test_tabs { css, open_blank_tab, open_tab }
-import ./app
-import ./steps { mark_at, newest_window, ring, tallies, windows }
+import ./steps { is_in_hand, mark_at, newest_window, place_of, ring, tallies, windows }
 
 with test_tabs
 
@@ -21,18 +20,18 @@ test "a press tears only where the ring is when it's let go" {
   tab.pointer_up()
   expect windows(tab) == if is_torn { 2 } else { 1 }
   if is_torn { expect newest_window(tab) == aimed }
-  expect tab.attribute("Tear a window", "aria-pressed") == "{not is_torn}"
+  expect is_in_hand(tab, "Tear a window") == not is_torn
 }
 
 test "a key tears only where the ring is, and first brings it back from the pointer" {
   tab = open_tab("/")
   tab.press_in("A4", "t")
   tab.hover("E5")
-  expect ring(tab) == "translate(450.0 450.0)"
+  expect ring(tab) == place_of("E5")
   tab.press("enter")
-  expect windows(tab) == 1 and ring(tab) == "translate(50.0 350.0)"
+  expect windows(tab) == 1 and ring(tab) == place_of("A4")
   tab.press("enter")
-  expect windows(tab) == 2 and newest_window(tab) == "translate(50.0 350.0)"
+  expect windows(tab) == 2 and newest_window(tab) == place_of("A4")
 }
 
 test "a tap tears the square that it's on" {
@@ -40,7 +39,7 @@ test "a tap tears the square that it's on" {
   tab.add_touch_screen()
   tab.visit("/")
   for target in ["B2", "Tear a window", "A4"] { tab.tap(target) }
-  expect windows(tab) == 2 and newest_window(tab) == "translate(50.0 350.0)"
+  expect windows(tab) == 2 and newest_window(tab) == place_of("A4")
 }
 
 test "a second finger on the paper doesn't take away the stroke that's being drawn" {
@@ -130,5 +129,5 @@ test "the second button turns a cross into a dot and rubs that out, and never te
   tab.hover("E5")
   tab.right_click("E5")
   expect mark_at(tab, "E5") == "blank" and windows(tab) == 1
-  expect tab.attribute("Tear a window", "aria-pressed") == "true"
+  expect is_in_hand(tab, "Tear a window")
 }

@@ -1,9 +1,8 @@
 // A tear is made only on the square whose ring the player was shown.
 import random
 import test_tabs { BrowserTab, css, open_tab, wait }
-import ./app
 import ./cloth { all_squares }
-import ./samplers { samplers }
+import ./helpers { duckling }
 import ./steps { click_in_place, newest_window, open_game, place_of, ring, windows }
 
 with test_tabs
@@ -23,7 +22,7 @@ test "the ring follows a scroll, and a click tears where it is" {
 }
 
 test "with the mouse off the paper, the first key shows the ring and the second tears" {
-  tab = open_game(samplers[0], "B4 D6", samplers[0].picture())
+  tab = open_game(duckling, "B4 D6", duckling.picture())
   key = each("enter", "space")
   for _ in 0..2 { tab.click("A1") }
   tab.hover(css("h1"))

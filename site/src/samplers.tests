@@ -2,7 +2,7 @@ import ./cloth { all_squares }
 import ./clues { clues_of }
 import ./deduction { deduce }
 import ./game { Game, marked }
-import ./helpers { at }
+import ./helpers { at, duckling, squares_at }
 import ./windows { touches }
 
 // A careful player, who can't see the picture, tears wherever the most squares are still in doubt.
@@ -61,7 +61,7 @@ table best_tears(animal: Str) -> Str {
 test "every sampler's three stars can be earned by charting only what's forced" {
   sampler = each(samplers)
   var game = Game()
-  for name in best_tears(sampler.animal).words() { game.tear(sampler, at(name)) }
+  for square in squares_at(best_tears(sampler.animal)) { game.tear(sampler, square) }
   for square, clue in deduce(clues_of(sampler.evidence(game.torn))).crosses {
     game.set_chart(marked(game.chart, [square], :cross(clue.floss)))
   }
@@ -71,6 +71,6 @@ test "every sampler's three stars can be earned by charting only what's forced" 
 }
 
 test "a sampler's picture is its pattern turned left to right" {
-  beak = Square { column: 5, row: 1 }
-  expect samplers[0].picture().get(beak) == :rust
+  beak = at("F2")
+  expect duckling.picture().get(beak) == :rust
 }

@@ -1,7 +1,7 @@
 // The page has no way to a picture until its frame is turned. These look at the other ways in which
 // it could tell: by drawing more thread than the windows show, or by naming the animal.
 import test_tabs { BrowserTab, css, open_tab }
-import ./helpers { at }
+import ./helpers { at, fox }
 import ./samplers { Sampler, samplers }
 
 with test_tabs
@@ -31,7 +31,7 @@ test "until a frame is turned, the page has only the thread in its windows, and 
   tab.click("Turn the frame")
   tab.click("Turn it anyway")
   tab.click("Skip to the end")
-  expect names_the_animal(tab, samplers[samplers.size - 1])
+  expect names_the_animal(tab, fox)
   for part in [".leg", ".wrong", ".bare-back", ".miniature path"] {
     expect tab.count(css(part)) > 0
   }

@@ -1,12 +1,10 @@
 import ./clues { clues_of }
 import ./deduction { deduce }
 import ./doubt { judge }
-import ./evidence { observe }
 import ./helpers {
-  SmallTrial, all_that_fit, at, busy_evidence, is_worth_listing, lame_duckling, scattered,
-  squares_at,
+  SmallTrial, all_that_fit, busy_evidence, crowded, crowded_evidence, duckling, is_worth_listing,
+  lame_duckling, scattered, squares_at,
 }
-import ./patterns { read_pattern }
 import ./samplers { samplers }
 import ./thread { crosses_of }
 
@@ -59,18 +57,17 @@ test "with three colors and many windows, the ticks still agree with brute force
 }
 
 test "the true duckling and the lame one get the same ticks, until a window tells them apart" {
-  duckling = samplers[0]
   (torn, if_true, if_lame) =
     each(("B4", "", ""), ("B4 C4 E4", "gold", "gold"), ("B4 D6", "gold orange", "gold"))
   evidence = duckling.evidence(squares_at(torn))
   expect done_labels(evidence, duckling.picture()) == if_true
-  expect done_labels(evidence, lame_duckling()) == if_lame
+  expect done_labels(evidence, lame_duckling) == if_lame
 }
 
 test "a color is done even where it takes a search to settle it" {
-  evidence = samplers[0].evidence(squares_at("C2 E5 C3 F6"))
+  evidence = duckling.evidence(squares_at("C2 E5 C3 F6"))
   expect deduce(clues_of(evidence)).crosses.size < 19
-  expect done_labels(evidence, samplers[0].picture()) == "gold orange"
+  expect done_labels(evidence, duckling.picture()) == "gold orange"
 }
 
 test "in real games, a true color is done just when none of its crosses is in doubt" {
@@ -90,10 +87,7 @@ test "in real games, a true color is done just when none of its crosses is in do
 
 test "where the search gives up, no color is done unless the verdict says so" {
   set_time_limit(120s)
-
-  // With a cross in every square and no window, a single bare square dooms an attempt.
-  crowded = read_pattern("rgbrgb gbrgbr brgbrg rgbrgb gbrgbr brgbrg")
-  placings = place_colors(observe(crowded, 6, :ada, []))
+  placings = place_colors(crowded_evidence())
   expect placings.get(:madder) == :too_tangled
   expect not is_done(:madder, crowded, placings, :too_tangled)
   expect is_done(:madder, crowded, placings, :only_chart)

@@ -1,22 +1,9 @@
 // What the page says of each color.
 import test_tabs { BrowserTab, css, open_tab, wait }
-import ./app
-import ./cloth { Picture }
-import ./helpers { at }
-import ./samplers { samplers }
+import ./helpers { duckling, fox, moved_duckling, one_color_of, swapped_fox }
 import ./steps { chart_the_duckling, open_game, outlined, tear_at, turn_and_skip, verdict }
 
 with test_tabs
-
-const duckling = samplers[0]
-
-// The duckling with the foot that belongs on D6 in this square.
-fn with_foot_on(name: Str) -> Picture {
-  var charted = duckling.picture()
-  _ = charted.swap_remove(at("D6"))
-  charted[at(name)] = :rust
-  charted
-}
 
 // A pencil's tally and its sign, such as "3/3 ✓", which a screen reader has to agree with.
 fn pencil(tab: BrowserTab, color: Str) -> Text {
@@ -45,7 +32,7 @@ fn blames(tab: BrowserTab, colors: Str) -> Bool {
 }
 
 test "the advice names each color that doesn't fit, and points to no square" {
-  tab = open_game(duckling, "B4 C4 E4", with_foot_on("B6"))
+  tab = open_game(duckling, "B4 C4 E4", moved_duckling("D6", "B6"))
   expect blames(tab, "orange") and outlined(tab) == "" and tab.count(css("[data-hinted]")) == 0
   tab.reload()
   expect blames(tab, "orange") and outlined(tab) == ""
@@ -55,7 +42,7 @@ test "the advice names each color that doesn't fit, and points to no square" {
 
 // This foot is wrong, but the thread doesn't show it.
 test "the advice doesn't name a color that fits, right or wrong" {
-  tab = open_game(duckling, "B4 C4 E4", with_foot_on(each("D6", "E6")))
+  tab = open_game(duckling, "B4 C4 E4", moved_duckling("D6", each("D6", "E6")))
   tab.press_in("A1", "enter")
   expect blames(tab, "gold")
 }
@@ -86,9 +73,7 @@ test "the signs follow each stroke, Undo and Redo" {
 }
 
 test "a color is ticked before another is begun, and dots make no difference" {
-  var gold = duckling.picture()
-  gold.retain((_, floss) => floss == :weld)
-  tab = open_game(duckling, "B4 C4 E4", gold)
+  tab = open_game(duckling, "B4 C4 E4", one_color_of(duckling.picture(), :weld))
   expect pencils(tab) == "16/16 ✓, 0/3"
   tab.click("Dot for a bare square")
   for name in ["A1", "F2"] { tab.press_in(name, "enter") }
@@ -96,7 +81,7 @@ test "a color is ticked before another is begun, and dots make no difference" {
 }
 
 test "a color is ticked while another is wrong, until it has a cross too many" {
-  tab = open_game(duckling, "B4 C4 E4", with_foot_on("B6"))
+  tab = open_game(duckling, "B4 C4 E4", moved_duckling("D6", "B6"))
   expect pencils(tab) == "16/16 ✓, 3/3 ?"
   tab.reload()
   expect pencils(tab) == "16/16 ✓, 3/3 ?"
@@ -106,7 +91,7 @@ test "a color is ticked while another is wrong, until it has a cross too many" {
 
 test "the signs don't tell which foot is the true one, until a tear does" {
   (foot, sign) = each(("D6", "✓"), ("E6", "?"), ("F6", "?"))
-  tab = open_game(duckling, "B4 C4 E4", with_foot_on(foot))
+  tab = open_game(duckling, "B4 C4 E4", moved_duckling("D6", foot))
   wait(1s)
   expect pencils(tab) == "16/16 ✓, 3/3 ?" and outlined(tab) == "D6 E6 F6"
   for key in ["t", "enter"] { tab.press_in("D6", key) }
@@ -114,9 +99,7 @@ test "the signs don't tell which foot is the true one, until a tear does" {
 }
 
 test "a sign is never left over from other windows, even before the worker answers" {
-  var gold = duckling.picture()
-  gold.retain((_, floss) => floss == :weld)
-  tab = open_game(duckling, "B4", gold)
+  tab = open_game(duckling, "B4", one_color_of(duckling.picture(), :weld))
   wait(1s)
   expect pencils(tab) == "16/16 ?, 0/3"
   for key in ["t", "enter"] { tab.press_in("E4", key) }
@@ -130,11 +113,8 @@ test "a sign is never left over from other windows, even before the worker answe
 
 test "the fox's signs show which colors were swapped, on a desk and on a phone" {
   set_time_limit(120s)
-  (fox, colors) = (samplers[11], "orange gray black")
-  var charted = fox.picture()
-  charted[at("I7")] = :soot
-  charted[at("H6")] = :slate
-  tab = open_game(fox, "I6 G9 B2 D7 B5", charted)
+  colors = "orange gray black"
+  tab = open_game(fox, "I6 G9 B2 D7 B5", swapped_fox())
   tab.resize(each(1280, 390), 800)
   for color in colors.words() {
     tab.click("Pencil for {color}")

@@ -2,11 +2,10 @@
 import json
 import test_tabs { BrowserTab, css, open_blank_tab, wait }
 import ./album { Album }
-import ./cloth { Picture, all_squares }
-import ./game { Game, Mark }
-import ./helpers { at, squares_at }
+import ./cloth { Picture, Square, all_squares }
+import ./game { Game }
+import ./helpers { at, chart_of, squares_at }
 import ./samplers { Sampler }
-import ./shapes { middle_of }
 
 pub fn click_all(tab: BrowserTab, names: Str) {
   for name in names.words() { tab.click(name) }
@@ -29,8 +28,15 @@ pub fn newest_window(tab: BrowserTab) -> Text? {
   tab.attribute(css("#torn-face g:last-of-type"), "transform")
 }
 
-// What `ring` and `newest_window` give for this square.
-pub fn place_of(name: Str) -> Text { "translate({middle_of(at(name)).text()})" }
+// What `ring` and `newest_window` give for this square. It's worked out apart from the page's own
+// geometry, so that it checks that too.
+pub fn place_of(name: Str) -> Text {
+  "translate({100 * at(name).column + 50}.0 {100 * at(name).row + 50}.0)"
+}
+
+pub fn is_in_hand(tab: BrowserTab, tool: Str) -> Bool {
+  tab.attribute(tool, "aria-pressed") == "true"
+}
 
 // Clicks wherever the mouse is, without moving it.
 pub fn click_in_place(tab: BrowserTab) {
@@ -50,25 +56,28 @@ pub fn verdict(tab: BrowserTab) -> List<Text> { tab.texts(css(".verdict")) }
 // doubt.
 pub fn outlined(tab: BrowserTab, size: Int = 6) -> Text {
   names = all_squares(size)
-    .filter(
-      square => tab.count(css(".doubt[transform=\"translate({middle_of(square).text()})\"]")) == 1
-    )
     .map(square => square.name())
+    .filter(name => tab.count(css(".doubt[transform=\"{place_of(name)}\"]")) == 1)
   spoken = `[aria-description*="; in doubt"]`
   expect tab.count(css(".doubt")) == names.size and tab.count(css(spoken)) == names.size
   for name in names { expect tab.count(css("#square-{name}{spoken}")) == 1 }
   names.join(" ")
 }
 
-// Opens the page on a saved game with these crosses and tears, however many.
-pub fn open_game(sampler: Sampler, torn: Str, charted: Picture) -> BrowserTab {
+// Saves a game with these crosses and tears, however many, and brings it out as another tab would.
+pub fn store_game(tab: BrowserTab, sampler: Sampler, torn: [Square], charted: Picture = Picture()) {
   var game = Game(), album = Album()
-  for square in squares_at(torn) { game.tear(sampler, square, verdict: :too_tangled) }
-  game.set_chart(Map.of(charted.map((square, floss) => (square, Mark.cross(floss))), it => it))
+  for square in torn { game.tear(sampler, square, verdict: :too_tangled) }
+  game.set_chart(chart_of(charted))
   album.open(sampler)
   album.save(sampler, Game(), game)
-  tab = open_blank_tab()
   tab.store(:local, "samplers", json.encode(album))
+}
+
+// Opens the page on such a game.
+pub fn open_game(sampler: Sampler, torn: Str, charted: Picture) -> BrowserTab {
+  tab = open_blank_tab()
+  store_game(tab, sampler, squares_at(torn), charted: charted)
   tab.visit("/")
   tab
 }

@@ -1,5 +1,5 @@
 import ./game { crosses_in }
-import ./helpers { at }
+import ./helpers { at, squares_at }
 import ./patterns { read_pattern }
 
 const eye = marked(Chart(), [at("C1")], :cross(:soot))
@@ -20,7 +20,7 @@ expect crosses_in(swept(eye, "C1", "E1")) == read_pattern("..r..")
 expect crosses_in(swept(swept(eye, "A1", "E1"), "E1", "B1")) == read_pattern("r.k..")
 
 // This line stays in the top row until it's well into C1, so it never touches B2.
-expect squares_after(Position { x: 95, y: 5 }, Position { x: 290, y: 105 }) == [at("B1"), at("C2")]
+expect squares_after(Position { x: 95, y: 5 }, Position { x: 290, y: 105 }) == squares_at("B1 C2")
 
 type Coordinate = Int where 0 <= it < 1000
 

@@ -1,17 +1,14 @@
 // What the page says of a chart that fits.
 import test_tabs { css, open_tab, wait }
-import ./app
-import ./helpers { lame_duckling }
-import ./samplers { samplers }
+import ./helpers { duckling, fox, lame_duckling, owl }
 import ./shapes { middle_of }
 import ./steps {
-  chart_the_duckling, click_all, open_game, outlined, tear_at, turn_and_skip, turn_anyway_and_skip,
-  verdict,
+  chart_the_duckling, click_all, open_game, outlined, place_of, tear_at, turn_and_skip,
+  turn_anyway_and_skip, verdict,
 }
 
 with test_tabs
 
-const duckling = samplers[0]
 const only_chart = "Only your chart fits."
 const seven_in_doubt = "Another chart fits too, and 7 squares are in doubt."
 const seven_squares = "E5 F5 A6 B6 D6 E6 F6"
@@ -70,7 +67,6 @@ test "a verdict is never left over from other windows, even before the worker an
 
 test "a square is outlined even if only its color is in doubt" {
   set_time_limit(120s)
-  owl = samplers[8]
   tab = open_game(owl, "H2 E6 D5 G7 C7", owl.picture())
   expect verdict(tab) == ["Another chart fits too, and 13 squares are in doubt."]
   expect outlined(tab, size: 9) == "A1 C1 D1 E1 F1 A2 A3 B3 E9 F9 G9 H9 I9"
@@ -79,7 +75,6 @@ test "a square is outlined even if only its color is in doubt" {
 
 test "the fox's verdict and outlines can be read on a desk and on a phone" {
   set_time_limit(120s)
-  fox = samplers[11]
   (torn, count) = each(("", 82), ("B5 H5 E8 H8", 8))
   tab = open_game(fox, torn, fox.picture())
   expect verdict(tab) == ["Another chart fits too, and {count} squares are in doubt."]
@@ -97,14 +92,13 @@ test "the fox's verdict and outlines can be read on a desk and on a phone" {
 
     // J1 has a cross, and its outline lies between that and the edge of the square.
     (square, cross) = (tab.bounding_box("J1"), tab.bounding_box(css(`[data-square="J1"] rect`)))
-    outline = tab.bounding_box(css(`.doubt[transform="translate(950.0 50.0)"] .line`))
+    outline = tab.bounding_box(css(".doubt[transform=\"{place_of("J1")}\"] .line"))
     expect square.x < outline.x < cross.x - 1.5 and square.y < outline.y < cross.y - 1.5
     expect cross.width < outline.width < square.width
   }
 }
 
 test "not even a likely hint shows the other chart to a player whose own fits" {
-  fox = samplers[11]
   tab = open_game(fox, "B5 H5 E8 H8", fox.picture())
   tab.click("What's likely?")
   expect tab.texts(css(".note strong")) == ["Only likely: A9 may be orange."]
@@ -123,7 +117,7 @@ test "with the only chart, the frame turns without asking" {
 }
 
 test "with squares in doubt, turning asks first and says why, and may still be chanced" {
-  (charted, stars) = each((duckling.picture(), 3), (lame_duckling(), 0))
+  (charted, stars) = each((duckling.picture(), 3), (lame_duckling, 0))
   tab = open_game(duckling, "B4", charted)
   expect tab.count(css(".preview .primary")) == 0
   (screen, saved) = (tab.screen(), tab.stored(:local, "samplers"))

@@ -1,5 +1,4 @@
 import test_tabs { css, open_blank_tab, open_tab, wait }
-import ./app
 import ./steps {
   chart_the_duckling, click_all, mark_at, tallies, tear_at, turn_anyway_and_skip, windows,
 }

@@ -1,14 +1,10 @@
 // These read back the outlines of the windows, to see just where the page shows linen.
-import json
 import test_tabs { BrowserTab, css, open_tab }
-import ./app
-import ./album { Album }
 import ./cloth { Hole, Square, all_squares }
-import ./game { Game }
-import ./helpers { scattered }
+import ./helpers { fox, scattered }
 import ./samplers { Sampler, samplers }
 import ./shapes { Point, middle_of, point_of }
-import ./steps { tear_at, windows }
+import ./steps { store_game, tear_at, windows }
 import ./thread { sew }
 
 with test_tabs
@@ -82,14 +78,9 @@ test "the fox's orange 16b to 17a just misses the old tear, and so crosses no li
   expect not is_drawn(tab, from, to) and not crosses(from, to, linen(tab))
 }
 
-// Brings out a sampler with just these tears, as if another tab had made them.
 fn show_torn(tab: BrowserTab, sampler: Sampler, torn: [Square]) {
-  var game = Game(), album = Album()
-  for square in torn { game.tear(sampler, square) }
-  album.open(sampler)
-  album.save(sampler, Game(), game)
-  tab.store(:local, "samplers", json.encode(album))
-  expect windows(tab) == 1 + game.torn.size
+  store_game(tab, sampler, torn)
+  expect windows(tab) == 1 + torn.count(square => square != sampler.old_tear)
 }
 
 test "in real games, every strand that crosses the linen is drawn" {
@@ -130,7 +121,6 @@ fn fills_rim(corners: Outline, window: Square, room: F64 = 0.0) -> Bool {
 test "a window in any square shows linen only within its rim, in the frame and on the wall" {
   set_time_limit(120s)
   tab = open_tab("/")
-  fox = samplers[11]
   for torn in all_squares(fox.size()).filter(square => square != fox.old_tear).chunks(fox.tears) {
     show_torn(tab, fox, torn)
     outlines = linen(tab)
@@ -145,7 +135,6 @@ test "a window in any square shows linen only within its rim, in the frame and o
 test "the ring on any square is within the rim, and goes round just the linen that's then shown" {
   set_time_limit(120s)
   tab = open_tab("/")
-  fox = samplers[11]
   for torn in all_squares(fox.size()).filter(square => square != fox.old_tear).chunks(fox.tears) {
     show_torn(tab, fox, [])
     tab.press("t")

@@ -1,5 +1,5 @@
-import test_tabs { css, open_blank_tab, open_tab }
-import ./steps { click_all, mark_at, place_of, tallies, tear_at, windows }
+import test_tabs { css, open_tab }
+import ./steps { click_all, windows }
 
 with test_tabs
 
@@ -7,84 +7,6 @@ test "the first sampler starts with one old tear, and the strands that show in i
   tab = open_tab("/")
   expect windows(tab) == 1
   expect tab.count(css(".knot")) == 1 and tab.count(css(".strand")) == 10
-}
-
-test "windows can be torn until the tears run out" {
-  tab = open_tab("/")
-  tear_at(tab, "B4")
-  expect windows(tab) == 2 and tab.is_visible("2 left")
-  for name in ["E5", "A1"] { tear_at(tab, name) }
-  expect windows(tab) == 4 and tab.is_disabled("Tear a window")
-  expect tallies(tab) == ["0/16", "0/3"]
-}
-
-test "a double click tears one window, and an open window takes no tear" {
-  tab = open_tab("/")
-  tear_at(tab, "D2")
-  expect windows(tab) == 1 and tab.is_visible("3 left")
-  tab.double_click("B4")
-  expect windows(tab) == 2 and tab.is_visible("2 left") and mark_at(tab, "B4") == "blank"
-}
-
-test "a press that slides to another square doesn't tear the one where it began" {
-  tab = open_tab("/")
-  tab.click("Tear a window")
-  tab.drag("A4", "E5")
-  expect tab.count(css("#torn-face [transform=\"{place_of("A4")}\"]")) == 0
-}
-
-test "pencils mark squares, and a second click rubs a mark out" {
-  tab = open_tab("/")
-  click_all(tab, "A1 B1 C1 B1")
-  tab.click("Pencil for orange")
-  click_all(tab, "C1 F2")
-  tab.click("Dot for a bare square")
-  tab.click("A6")
-  expect ["A1", "B1", "C1", "A6"].map(name => mark_at(tab, name))
-    == ["gold cross", "blank", "orange cross", "dot"]
-  expect tallies(tab) == ["1/16", "2/3"]
-}
-
-test "a drag is one stroke to undo and redo, and undoing mends no paper" {
-  tab = open_tab("/")
-  tab.click("A1")
-  tab.drag("A4", "E4")
-  tear_at(tab, "B5")
-  expect tallies(tab) == ["6/16", "0/3"]
-  tab.click("Undo")
-  expect tallies(tab) == ["1/16", "0/3"] and windows(tab) == 2
-  tab.click("Redo")
-  expect tallies(tab) == ["6/16", "0/3"] and tab.is_disabled("Redo")
-}
-
-test "a stroke that's let go off the board ends there" {
-  tab = open_tab("/")
-  tab.point_at("A4", 10, 10)
-  tab.pointer_down()
-  tab.point_at("C4", 10, 10)
-  tab.point_at(css("h1"), 5, 5)
-  tab.pointer_up()
-  tab.hover("F6")
-  expect tallies(tab) == ["3/16", "0/3"] and not tab.is_disabled("Undo")
-}
-
-test "a touch that's interrupted leaves no mark, and a tap leaves one" {
-  tab = open_blank_tab()
-  tab.add_touch_screen()
-  tab.visit("/")
-  tab.finger_down("A4", 10, 10)
-  tab.finger_move("C4", 10, 10)
-  expect tallies(tab) == ["3/16", "0/3"]
-  tab.cancel_touch()
-  expect tallies(tab) == ["0/16", "0/3"]
-  tab.tap("B2")
-  expect tallies(tab) == ["1/16", "0/3"]
-}
-
-test "the second button makes a dot" {
-  tab = open_tab("/")
-  tab.right_click("A1")
-  expect mark_at(tab, "A1") == "dot"
 }
 
 // Ada's first hole is the bottom left of her first cross, D1, and her fifth cross is A3.

@@ -1,8 +1,9 @@
-// A drag charts the squares that it went over, and no others.
+// A drag charts the squares that it went over, and no others, as one stroke.
 import random
-import test_tabs { BrowserTab, css, open_tab }
+import test_tabs { BrowserTab, css, open_blank_tab, open_tab }
 import ./cloth { Square, all_squares }
 import ./helpers { squares_at }
+import ./steps { mark_at, tallies, tear_at, windows }
 
 with test_tabs
 
@@ -87,4 +88,116 @@ test "any drag charts only squares that it went over, with no gaps while it stay
     expect marked.filter(square => not touched.has(square)) == []
     tab.press("ctrl+z")
   }
+}
+
+// How a stroke ends, and what may interrupt it.
+
+test "a drag is one stroke to undo and redo, and undoing mends no paper" {
+  tab = open_tab("/")
+  tab.click("A1")
+  tab.drag("A4", "E4")
+  tear_at(tab, "B5")
+  expect tallies(tab) == ["6/16", "0/3"]
+  tab.click("Undo")
+  expect tallies(tab) == ["1/16", "0/3"] and windows(tab) == 2
+  tab.click("Redo")
+  expect tallies(tab) == ["6/16", "0/3"] and tab.is_disabled("Redo")
+}
+
+test "a stroke that's let go off the board ends there" {
+  tab = open_tab("/")
+  tab.point_at("A4", 10, 10)
+  tab.pointer_down()
+  tab.point_at("C4", 10, 10)
+  tab.point_at(css("h1"), 5, 5)
+  tab.pointer_up()
+  tab.hover("F6")
+  expect tallies(tab) == ["3/16", "0/3"] and not tab.is_disabled("Undo")
+}
+
+test "a stroke that's let go over a dialog ends there, and the mouse draws no more" {
+  tab = open_tab("/")
+  tab.point_at("A4", 10, 10)
+  tab.pointer_down()
+  tab.point_at("B4", 10, 10)
+  tab.press_in("How to play", "enter")
+  tab.point_at(css(".guide h2"), 10, 10)
+  tab.pointer_up()
+  tab.press("escape")
+  before = tallies(tab)
+  for name in ["A6", "F6"] { tab.hover(name) }
+  expect tallies(tab) == before and not tab.is_disabled("Undo")
+}
+
+test "a touch that's interrupted leaves no mark, and a tap leaves one" {
+  tab = open_blank_tab()
+  tab.add_touch_screen()
+  tab.visit("/")
+  tab.finger_down("A4", 10, 10)
+  tab.finger_move("C4", 10, 10)
+  expect tallies(tab) == ["3/16", "0/3"]
+  tab.cancel_touch()
+  expect tallies(tab) == ["0/16", "0/3"]
+  tab.tap("B2")
+  expect tallies(tab) == ["1/16", "0/3"]
+}
+
+test "a second finger on the paper doesn't take away the stroke that's being drawn" {
+  tab = open_blank_tab()
+  tab.add_touch_screen()
+  tab.visit("/")
+  tab.finger_down("A4", 10, 10)
+  tab.finger_move("D4", 10, 10)
+  tab.finger_down("F1", 10, 10, finger: 2)
+  tab.finger_up(finger: 2)
+  tab.finger_up()
+  expect tallies(tab) == ["4/16", "0/3"] and mark_at(tab, "F1") == "blank"
+}
+
+test "a pinch leaves no mark, and the next tap leaves one" {
+  tab = open_blank_tab()
+  tab.add_touch_screen()
+  tab.visit("/")
+  tab.finger_down("C3", 10, 10)
+  tab.finger_down("D4", 10, 10, finger: 2)
+  tab.finger_move("F6", 10, 10, finger: 2)
+  tab.finger_up(finger: 2)
+  tab.finger_up()
+  expect tab.count(css(".chip")) == 0
+  tab.tap("B2")
+  expect tab.count(css(".chip")) == 1
+}
+
+test "whatever is done in the middle of a stroke, the stroke is kept" {
+  set_time_limit(120s)
+  tab = open_tab("/")
+
+  // The wall has to be in view, or going to it would scroll the paper under the pointer.
+  tab.resize(1280, 1500)
+  tab.click("F6")
+  tab.point_at("A4", 10, 10)
+  tab.pointer_down()
+  tab.point_at("D4", 10, 10)
+  match each("key", "turn", "another sampler") {
+    "key" => {
+      keys = each(
+        "2",
+        "0",
+        "t",
+        "f",
+        "l",
+        "escape",
+        "up enter enter",
+        "ctrl+z ctrl+shift+z",
+        "ctrl+shift+z",
+      )
+      for key in keys.words() { tab.press(key) }
+    }
+    "turn" => for target in ["Turn the frame", "Turn it anyway"] { tab.press_in(target, "enter") }
+    else => for target in ["Sampler 2", "Sampler 1"] { tab.press_in(target, "enter") }
+  }
+
+  tab.pointer_up()
+  tab.reload()
+  expect tab.count(css(".chip")) == 5
 }

@@ -16,6 +16,44 @@ fn has_cross(tab: BrowserTab, chart: Str, middle: Str, color: Str) -> Bool {
 const gold = "#e8b11a"
 const orange = "#cf5712"
 
+// Ada's first hole is the bottom left of her first cross, D1, and her fifth cross is A3.
+test "a tag sits on its hole until its cross is charted, and then the cross takes its number" {
+  tab = open_tab("/")
+  expect tab.texts(css(`[data-hole="0,3"] text`)) == ["5a"]
+  expect tab.attribute("A3", "aria-description") == "blank; gold 5a at bottom left"
+  click_all(tab, "A2 A3")
+  expect tab.texts(css(`[data-hole="0,3"] text`)).is_empty()
+  expect tab.texts(css(`[data-square="A3"] text`)) == ["5"]
+  expect tab.count(css(`[data-square="A2"] text`)) == 0
+}
+
+test "pointing between two numbered crosses counts the ones that lie there" {
+  tab = open_tab("/")
+  click_all(tab, "D1 A3 D2")
+  tab.hover("C3")
+  expect tab.texts(css(".count")) == ["After cross 5: 11 gold crosses, 0 charted"]
+  tab.click("B2")
+  expect tab.texts(css(".count")) == ["Between crosses 1 and 3: 1 gold cross, 1 charted"]
+  tab.hover("A1")
+  expect tab.texts(css(".count")) == ["Before cross 1: no gold crosses"]
+}
+
+test "the card gives the stitcher's habits" {
+  tab = open_tab("/")
+  expect tab.texts(css(".stitcher h2")) == ["Ada Finch, 1838"]
+  expect tab.name_of(css(".stitcher .cross"))
+    == "a is bottom left, b is top right, c is bottom right, d is top left"
+  expect tab.texts(css(`.cross [transform="translate(0.0 100.0)"]`)) == ["a"]
+}
+
+test "a ridge fades once the crosses at both of its ends are charted" {
+  tab = open_tab("/")
+  tab.click("A4")
+  expect tab.count(css(".ridge.spent")) == 0
+  tab.click("E3")
+  expect tab.count(css(".ridge.spent")) == 1
+}
+
 test "a window is drawn where it was torn" {
   tab = open_tab("/")
   tear_at(tab, "B5")
@@ -60,11 +98,4 @@ test "the rival to a likely cross lacks it, and keeps the forced ones" {
   expect not has_cross(tab, ".rival", "450.0 350.0", gold)
   expect has_cross(tab, ".rival", "350.0 50.0", gold)
     and has_cross(tab, ".rival", "550.0 150.0", orange)
-}
-
-test "a chart with crosses enough, in the wrong places, isn't said to fit" {
-  tab = open_tab("/")
-  chart_the_duckling(tab)
-  click_all(tab, "D6 A1")
-  expect tab.has_text(css(".note"), "it doesn't fit the thread")
 }

@@ -1,3 +1,4 @@
+// Turning the frame, the sewing and the result.
 import test_tabs { BrowserTab, becomes_true, css, open_tab, wait }
 import ./steps { chart_the_duckling, click_all, tallies, turn_anyway_and_skip }
 

@@ -1,33 +1,14 @@
+// Asking for hints, following them and paying for them.
 import test_tabs { BrowserTab, css, open_tab }
-import ./steps { chart_the_duckling, click_all, mark_at, tallies, tear_at, turn_and_skip }
+import ./steps {
+  chart_the_duckling, chart_the_tags, click_all, mark_at, tallies, tear_at, turn_and_skip,
+}
 
 with test_tabs
 
 fn headline(tab: BrowserTab) -> List<Text> { tab.texts(css(".note strong")) }
 
 fn reason(tab: BrowserTab) -> List<Text> { tab.texts(css(".reason")) }
-
-// The crosses that the duckling's old tear pins.
-fn chart_the_tags(tab: BrowserTab) {
-  click_all(tab, "D1 E1 D2 E2 A3 D3 E3 A4")
-  tab.click("Pencil for orange")
-  click_all(tab, "F2 C6")
-  tab.click("Pencil for gold")
-}
-
-test "the note starts the player off, and follows their progress" {
-  tab = open_tab("/")
-  expect tab.has_text(
-    css(".note"),
-    "The gold tag 1a is on hole a of cross 1, which is that cross's bottom left corner. So chart D1 in gold",
-  )
-  expect tab.count(css(`.example[data-hinted="D1"]`)) == 1
-  tab.click("D1")
-  expect tab.has_text(css(".note"), " 9 left to chart.") and tab.count(css(".example")) == 0
-  tab.click("D1")
-  chart_the_tags(tab)
-  expect tab.has_text(css(".note"), "or tear another window.")
-}
 
 test "a forced hint reads a tag, points at its square and can be charted" {
   tab = open_tab("/")

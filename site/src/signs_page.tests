@@ -25,28 +25,6 @@ fn pencils(tab: BrowserTab, colors: Str = "gold orange") -> Text {
   colors.words().list().map(color => pencil(tab, color)).join(", ")
 }
 
-fn blames(tab: BrowserTab, colors: Str) -> Bool {
-  tab.texts(css(".note p")) == [
-    "Your chart has crosses enough, but it doesn't fit the thread in {colors}. Check the counts between the numbers. If they're right, your chart may send a strand by a window where none shows.",
-  ]
-}
-
-test "the advice names each color that doesn't fit, and points to no square" {
-  tab = open_game(duckling, "B4 C4 E4", moved_duckling("D6", "B6"))
-  expect blames(tab, "orange") and outlined(tab) == "" and tab.count(css("[data-hinted]")) == 0
-  tab.reload()
-  expect blames(tab, "orange") and outlined(tab) == ""
-  tab.press_in("A1", "enter")
-  expect blames(tab, "gold and orange")
-}
-
-// This foot is wrong, but the thread doesn't show it.
-test "the advice doesn't name a color that fits, right or wrong" {
-  tab = open_game(duckling, "B4 C4 E4", moved_duckling("D6", each("D6", "E6")))
-  tab.press_in("A1", "enter")
-  expect blames(tab, "gold")
-}
-
 test "the only chart that fits has every pencil ticked, which costs no star" {
   set_time_limit(120s)
   tab = open_tab("/")

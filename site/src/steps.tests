@@ -82,6 +82,14 @@ pub fn open_game(sampler: Sampler, torn: Str, charted: Picture) -> BrowserTab {
   tab
 }
 
+// Charts the crosses that the duckling's old tear pins.
+pub fn chart_the_tags(tab: BrowserTab) {
+  click_all(tab, "D1 E1 D2 E2 A3 D3 E3 A4")
+  tab.click("Pencil for orange")
+  click_all(tab, "F2 C6")
+  tab.click("Pencil for gold")
+}
+
 // Charts the duckling as it looks from behind. With its last foot on E6, it's the lame duckling.
 pub fn chart_the_duckling(tab: BrowserTab, foot: Str = "D6") {
   tab.click("Pencil for gold")

@@ -1,3 +1,4 @@
+// Changing samplers, starting over, and games that are saved or shared between tabs.
 import test_tabs { css, open_blank_tab, open_tab, wait }
 import ./steps {
   chart_the_duckling, click_all, mark_at, tallies, tear_at, turn_anyway_and_skip, windows,

@@ -1,7 +1,6 @@
-import ./helpers { Spot, Trial, at, picture_of }
+import ./helpers { Spot, Trial, at, picture_of, touches }
 import ./patterns { read_pattern }
 import ./thread { crosses_of }
-import ./windows { touches }
 
 fn names(evidence: Evidence) -> List<Text> {
   evidence.strands.map(strand => "{strand.from.name()}-{strand.to.name()}")

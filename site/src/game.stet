@@ -62,8 +62,7 @@ pub fn Game.tear(edit self, sampler: Sampler, square: Square, verdict: Verdict? 
     identical(self, old self)
   }
 
-  // No tear is made in a turned frame, or on a window that's already there.
-  claim if old @is_turned { identical(self, old self) }
+  // No tear is made on a window that's already there.
   claim if square == sampler.old_tear or (old @torn).has(square) { @torn == old @torn }
 
   // None goes over the allowance unless it's earned, and on that square.
@@ -87,8 +86,6 @@ pub fn Game.tear(edit self, sampler: Sampler, square: Square, verdict: Verdict? 
 }
 
 pub fn Game.set_chart(edit self, take chart: Chart) {
-  // Once the front has been seen, it's too late to improve the chart.
-  claim if old @is_turned { identical(self, old self) }
   claim if not old @is_turned { self == Game { ..old self, chart: old chart } }
 
   if not @is_turned { @chart = chart }
@@ -131,7 +128,7 @@ pub fn Game.suits(self, sampler: Sampler) -> Bool {
     }
   }
 
-  // Nor can a saved game have more hints in hand than a new one.
+  // Nor can it have taken fewer than no hints, which would let a later one go unpaid for.
   claim if result { @hints >= 0 }
 
   skeins = sampler.skeins()

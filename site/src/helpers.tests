@@ -17,6 +17,11 @@ pub fn at(name: Str) -> Square {
 
 pub fn squares_at(names: Str) -> List<Square> { names.words().list().map(at) }
 
+// Whether a window bares any of a square's four holes.
+pub fn touches(window: Square, square: Square) -> Bool {
+  (square.column - window.column).abs() <= 1 and (square.row - window.row).abs() <= 1
+}
+
 pub const duckling = samplers[0]
 pub const whale = samplers[5]
 pub const frog = samplers[7]

@@ -40,12 +40,8 @@ pub fn forced_hint(evidence: Evidence, charted: Picture) -> Hint {
     }
   }
 
-  // With a reason or without, it's right about every picture that fits the visible thread.
-  claim every picture: Picture {
-    if evidence.fits(picture) { is_right_about(result, picture) }
-  }
-
-  // That doesn't rest on `fits` being strict. A picture only has to agree with what can be seen.
+  // With a reason or without, it's right about every picture that agrees with the visible thread,
+  // as all that fit do.
   claim every picture: Picture {
     if evidence.agrees_with(picture) { is_right_about(result, picture) }
   }

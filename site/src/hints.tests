@@ -150,7 +150,7 @@ test "in real games with any number of tears, the hints miss no forced cross" {
   expect games >= 150
 }
 
-test "careful tears can leave the frog to a guess, and the hints call it one" {
+test "careful tears can leave some of the frog unforced, and a likely cross is offered" {
   evidence = frog.evidence(squares_at("F7 C5 B2 H8 B8 H5"))
   forced = follow_forced(evidence)
   expect forced.size < frog.picture().size and leaves_out_nothing(evidence, frog.picture(), forced)

@@ -2,8 +2,7 @@ import ./cloth { all_squares }
 import ./clues { clues_of }
 import ./deduction { deduce }
 import ./game { Game, marked }
-import ./helpers { at, duckling, squares_at }
-import ./windows { touches }
+import ./helpers { at, duckling, squares_at, touches }
 
 // A careful player, who can't see the picture, tears wherever the most squares are still in doubt.
 // This returns how many tears it takes before every cross is forced. It breaks ties in just one
@@ -37,7 +36,7 @@ test "no two samplers share a saved game, or a place on the wall" {
   expect Set.of(samplers.map(sampler => sampler.year)).size == samplers.size
 }
 
-test "one careful player's tears leave no sampler to a guess" {
+test "one careful player's tears force every cross of every sampler, within its allowance" {
   for sampler in samplers { expect tears_needed(sampler) <= sampler.tears }
 }
 

@@ -20,11 +20,6 @@ pub fn bares(window: Square, hole: Hole) -> Bool {
   0 <= hole.x - window.column <= 1 and 0 <= hole.y - window.row <= 1
 }
 
-// Whether a window bares any of a square's four holes.
-pub fn touches(window: Square, square: Square) -> Bool {
-  (square.column - window.column).abs() <= 1 and (square.row - window.row).abs() <= 1
-}
-
 // Whether any part of a straight strand between two holes is in the window.
 pub fn shows(window: Square, from: Hole, to: Hole) -> Bool {
   claim result == passes_within_rim(window, from, to)

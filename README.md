@@ -68,14 +68,14 @@ A picture *fits* if it has as many crosses of each color as the real one, and se
 
 `stet prove` proves these of the functions that work out each answer. It doesn't prove that they always come to an answer, or that the page shows it rightly.
 
-- **The thread** is sewn, numbered and lettered as described above, and the windows show just what they should.
+- **The thread** is sewn, numbered and lettered as described above, and you're given just the strands and knots that come within a window's rim.
 - **A "forced" or "ruled out" hint** is right about every picture that fits, the real one included. So is the count between two numbers. No hint offers a cross that's already charted, or rules out one that isn't.
 - **"No other forced cross was found"** means that every forced cross is charted, and that no charted cross is ruled out. **A likely cross** is in one picture that fits, and not in its rival, which is your chart if that's found to fit. The pictures behind both answers are checked on every call, by sewing them.
 - **A chart that's found to fit** does fit, though it may still be wrong, and the true chart is always found to fit.
-- **A verdict** gives exactly the squares in doubt, unless it's too tangled, and is the same for a right chart and a wrong one. After "Only your chart fits", your chart is the true one and every color is done. After any other, there's a square that you can tear.
-- **A ticked color** is charted just as it was sewn, so none of its crosses ever has to be moved. Unless the search gives up on it, a color is ticked just when it's done.
-- **A drag** gains no square while it's off the grid, and just one as it comes back.
-- **Tears,** allowed or earned, can go just where the rules say, and none is spent on a window that's already there.
+- **A verdict** gives exactly the squares in doubt, unless it's too tangled, and is the same for a right chart and a wrong one. After "Only your chart fits", no square is in doubt, your chart is the true one and every color is done. After any other, there's a square that you can tear.
+- **A color that's found to be done** is charted just as it was sewn, so none of its crosses ever has to be moved. Unless the search gives up on it, it's found to be done just when it is.
+- **A drag** gains no square while it's off the grid, and just one as it comes back. Finding the pointer's square is only tested.
+- **Tears,** allowed or earned, can go on just the squares that the rules allow, and none is spent on a window that's already there.
 - **Stars** are earned just as the rules say, for the hints that were counted. Once the frame is turned, no tear, mark or hint changes the game.
 - **A move is saved** just when the saved game is the one that you were shown, and it leaves the other samplers' games alone. No save with a doubled window is opened, and none that was played with the sampler's own squares and colors is ignored.
 - **The picture is secret** until the frame is turned. Two pictures that look the same from behind give the page the same thread, colors, tears and stars, and no front, name or verse. The compiler also keeps the hints, the signs, the advice and the back of the frame from reading the picture (see package.stet), though it wouldn't stop code that went through a saved game's JSON.
@@ -88,7 +88,7 @@ A picture *fits* if it has as many crosses of each color as the real one, and se
 - **Every chart that fits is recognized.** The page gives the verdict and the signs for the chart and the windows as they stand, and the outlines, the tear button and the question before turning follow the verdict.
 - **The words are the right ones:** the advice, a hint's reason and the two numbers that a count names. No tag is missing.
 - **Likely crosses are good bets.** At the start of the twelve samplers, at least two in three are right.
-- **Three stars can always be earned without a guess,** since each sampler has a set of tears that forces every cross and leaves one to spare. Finding those takes luck, so even a careful player often needs earned tears.
+- **Three stars can always be earned without guessing at a cross,** since each sampler has a set of tears that forces every cross and leaves one to spare. Finding those takes luck, so even a careful player often needs earned tears.
 - **The page asks only about your own windows,** and counts the hints that it shows.
 - **Linen shows only within a window's true rim,** on every square, so every strand that crosses it is drawn. The ring goes round just that linen, and the pale torn paper may lie outside the rim.
 - **A tear keeps to its ring,** or to a tap, whatever scrolls, resizes and keys came before.
